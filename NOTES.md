@@ -1,0 +1,24 @@
+# Notes
+
+## Open questions
+- **Does the allowed jump limit falls as well as rises?** The spec says "above the allowed jump". It's
+  read as the size of the change, in either direction, since a grip that suddenly feels light is
+  squeezed harder. A jump that equals the limit is allowed.
+- **Is a hold a jump?** Not here, since the wearer goes on feeling what they felt. But if the real
+  pressure moved just then, the held level can be further from it than the allowed jump. That harm
+  is counted by the hold's cost, and isn't limited. Nor is a run of holds.
+- **What does a hold cost?** That depends on how the signal moves, which frequencies don't tell. A
+  stale sensation is taken as one more wrong sensation, so the team gives its cost for each level.
+- **How tiny is a table?** A codeword has at most 12 bits, and there are at most 256 levels.
+- **Are errors independent?** Each bit position has its own rate, the same for a 0 and a 1. Bursts
+  aren't modeled.
+
+## Rules that must always hold
+1. Every level has its own codeword.
+2. A codeword that arrives undamaged is felt as exactly the level that was sent.
+3. No single flipped bit is felt as a level further from the one sent than the allowed jump. If no
+   such table is found, none is printed.
+4. The search never replaces its best accepted table with a costlier one.
+5. A pattern that isn't a codeword is marked "hold" exactly when no level that the jump allows would
+   do less harm. Otherwise it decodes to the allowed level that does least.
+6. The expected harm and the worst flips that are printed are those of the printed tables.
