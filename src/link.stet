@@ -1,0 +1,77 @@
+// What the team has measured and decided about one fingertip's link.
+import json { Json }
+
+pub const max_bits = 12
+pub const max_levels = 256
+
+// The bits that are sent or received for one sample.
+pub type Pattern = Int where 0 <= it < 1 << max_bits
+
+// A level's position in the link's list, which starts with the lightest.
+pub type LevelId = Int where 0 <= it < max_levels
+
+// Pressures are whole numbers, in a unit of the team's choice, so that jumps compare exactly.
+pub type Pressure = u32
+
+// A frequency or a cost. The upper limit only keeps their sums finite.
+pub type Amount = F64 where 0.0 <= it <= 1e100, "must be from 0 to 1e100"
+pub type Rate = F64 where 0.0 <= it <= 1.0, "must be from 0 to 1"
+
+pub data Level {
+  pressure: Pressure,
+  frequency: Amount,
+  costs: List<Amount>,  // the harm of feeling each level when this one was sent
+  hold_cost: Amount,    // the harm of still feeling the previous level when this one was sent
+}
+
+pub data Link {
+  allowed_jump: Pressure,
+  bit_error_rates: List<Rate>,  // the lowest bit is first
+  levels: List<Level>,
+}
+  where 1 <= bit_error_rates.size <= max_bits, "bit_error_rates must have from 1 to 12 rates",
+    1 <= levels.size <= max_levels, "there must be from 1 to 256 levels",
+    levels.size <= 1 << bit_error_rates.size,
+    "there are too few bits to give each level its own codeword",
+    every id in 1..levels.size { levels[id - 1].pressure < levels[id].pressure },
+    "each level's pressure must be above the one before",
+    every level in levels { level.costs.size == levels.size },
+    "each level's costs must have one number for every level",
+    every id, level in levels { level.costs[id] == 0.0 },
+    "the cost of feeling the level that was sent must be 0",
+    levels.any(level => level.frequency > 0.0), "some level's frequency must be above 0"
+
+pub Level is Json
+pub Link is Json
+
+pub fn parse(input: [u8]) -> Link { json.decode_strict<Link>(input) }
+
+pub fn Link.bits(self) -> Int { @bit_error_rates.size }
+pub fn Link.pattern_count(self) -> Int { 1 << @bits() }
+
+// How far apart two levels feel, whichever is the firmer.
+pub fn Link.jump(self, sent: LevelId, felt: LevelId) -> Int {
+  (Int(@levels[felt].pressure) - Int(@levels[sent].pressure)).abs()
+}
+
+pub fn Link.allows(self, sent: LevelId, felt: LevelId) -> Bool {
+  @jump(sent, felt) <= @allowed_jump
+}
+
+// Returns the fraction of all samples that each level makes up.
+pub fn Link.shares(self) -> List<F64> {
+  total = @levels.sum(level => F64(level.frequency))
+  @levels.map(level => level.frequency / total)
+}
+
+// Returns, for each mask, the chance that a sample has exactly those bits flipped.
+pub fn Link.damage_chances(self) -> List<F64> {
+  List.filled_by(@pattern_count(), mask => {
+    var chance = 1.0
+    for bit, rate in @bit_error_rates {
+      chance *= if (mask >> bit) & 1 == 1 { rate } else { 1.0 - rate }
+    }
+
+    chance
+  })
+}
