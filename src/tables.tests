@@ -1,0 +1,42 @@
+import ./samples { even_link }
+
+// Three levels on two bits, with the middle one beside both of the others.
+fn gentle() -> Tables {
+  Tables { encode: [0b00, 0b01, 0b11], decode: [:feel(0), :feel(1), :hold, :feel(2)] }
+}
+
+test "a single flip may reach the allowed jump, but not pass it" {
+  expect gentle().is_acceptable(even_link(3, [0.1, 0.1], 10))
+  expect not gentle().is_acceptable(even_link(3, [0.1, 0.1], 9))
+}
+
+test "a spare pattern can't jump too far, up or down, even on a bit that never flips" {
+  link = even_link(3, [0.0, 0.0], 10)
+  var tables = gentle()
+  felt: LevelId = each(0..3)
+  tables.decode[0b10] = :feel(felt)
+  expect tables.is_acceptable(link) == (felt == 1)
+}
+
+test "shared, misread, missing and impossible entries are refused" {
+  link = even_link(3, [0.1, 0.1], 1000)
+  broken = each(
+    Tables { ..gentle(), encode: [0, 1, 1] },
+    Tables { ..gentle(), encode: [0, 3, 1] },
+    Tables { ..gentle(), encode: [0, 1, 2] },
+    Tables { ..gentle(), encode: [0, 1, 4] },
+    Tables { ..gentle(), encode: [0, 1] },
+    Tables { ..gentle(), decode: [:feel(0), :feel(1), :hold] },
+    Tables { ..gentle(), decode: [:feel(0), :feel(1), :feel(3), :feel(2)] },
+  )
+  expect not broken.is_acceptable(link)
+}
+
+test "expected harm, worked by hand" {
+  // Bit 0 alone flips in 7 samples of 32, bit 1 alone in 3, and both in 1. A hold costs 2.
+  link = even_link(3, [0.25, 0.125], 10, hold_cost: 2.0)
+  lightest = 7.0 * 1.0 + 3.0 * 2.0 + 1.0 * 4.0
+  middle = 7.0 * 1.0 + 3.0 * 1.0 + 1.0 * 2.0
+  firmest = 7.0 * 2.0 + 3.0 * 1.0 + 1.0 * 4.0
+  expect gentle().harm(link).is_near((lightest + middle + firmest) / 96.0, 1e-15)
+}
