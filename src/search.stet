@@ -1,0 +1,132 @@
+// Looks for the tables with the least expected harm, by simulated annealing.
+//
+// Each round starts afresh, swaps codewords until no flip jumps too far, and then swaps them to
+// lower the harm. The rounds only propose tables. It's Best that accepts them.
+import parallel
+import random
+import ./best { Best, Scored, is_sound }
+import ./decoder
+import ./layout { Layout, Swap }
+import ./link { Link, Pattern }
+import ./scorer { Scorer }
+import ./starts { Start }
+import ./tables { Tables, keeps_rules }
+
+pub data Effort {
+  rounds: u16,
+  swaps: u32,  // to try in each round as it lowers the harm. Its other stages are in proportion
+  seed: Int,
+}
+
+// Returns none if it found no acceptable tables, which doesn't show that there are none.
+pub fn run(link: Link, effort: Effort) -> Scored? {
+  claim if result is some(found) { is_sound(link, found) }
+
+  var proposals = parallel.filled_by(effort.rounds, round => propose(link, effort, round))
+  proposals.insert(0, decoder.complete(link, starts.counting(link)))
+  cheapest(link, proposals)
+}
+
+fn cheapest(link: Link, proposals: [Tables]) -> Scored? {
+  claim if result is some(found) { is_sound(link, found) }
+  claim every tables in proposals {
+    if keeps_rules(link, tables) {
+      result is some(found) and not (tables.harm(link) < found.harm)
+    }
+  }
+
+  var best = Best.new()
+  for tables in proposals { best.offer(link, tables) }
+  best.kept
+}
+
+// A round has its own random numbers, so its result doesn't depend on the number of rounds or
+// cores.
+fn propose(link: Link, effort: Effort, round: Int) -> Tables {
+  var rng = random.stream(effort.seed, round)
+  var layout = Layout.new(link, Start.all[round % Start.all.size].codewords(link, edit rng))
+  relieve_strain(edit layout, effort.swaps, edit rng)
+  if layout.strain > 0 { return decoder.complete(link, layout.codewords) }
+  rough = Layout.new(link, lower_harm(link, layout, effort.swaps, edit rng))
+  decoder.complete(link, polish(link, rough, effort.swaps / 8, edit rng))
+}
+
+fn relieve_strain(edit layout: Layout, swaps: Int, edit rng: random.Rng) {
+  var schedule = Schedule.new(1.0, 0.1, swaps)
+  for _ in 0..swaps {
+    if layout.strain == 0 { return }
+    swap = pick_swap(layout, edit rng)
+    if F64(layout.strain_after(swap) - layout.strain) <= schedule.slack(edit rng) {
+      layout.apply(swap)
+    }
+  }
+}
+
+// Returns the least harmful codewords without strain that it passes through.
+fn lower_harm(link: Link, take layout: Layout, swaps: Int, edit rng: random.Rng) -> List<Pattern> {
+  var scorer = Scorer.new(link, layout)
+  var best = copy scorer.layout.codewords, least = scorer.harm
+
+  // The slack is a fraction of the harm, and a swap touches a smaller part of it with more levels.
+  levels = F64(best.size)
+  var schedule = Schedule.new(1.0 / levels, 0.01 / levels, swaps)
+  for _ in 0..swaps {
+    swap = pick_swap(scorer.layout, edit rng)
+
+    // Strain uses up slack but isn't ruled out, since a tight jump leaves the layouts without any
+    // on islands that no single swap connects.
+    added = scorer.layout.strain_after(swap) - scorer.layout.strain
+    slack = schedule.slack(edit rng) - F64(added) / levels
+    if slack < 0.0 { continue }
+
+    limit = scorer.harm + scorer.harm.abs() * slack
+    if scorer.try_swap(swap, limit) and scorer.layout.strain == 0 and scorer.harm < least {
+      best.copy_from(scorer.layout.codewords)
+      least = scorer.harm
+    }
+  }
+
+  best
+}
+
+// Makes only the swaps that help, to find the gains that were too small to show through the slack.
+fn polish(link: Link, take layout: Layout, swaps: Int, edit rng: random.Rng) -> List<Pattern> {
+  var scorer = Scorer.new(link, layout)
+  for _ in 0..swaps {
+    swap = pick_swap(scorer.layout, edit rng)
+    if scorer.layout.strain_after(swap) == 0 { _ = scorer.try_swap(swap, scorer.harm) }
+  }
+
+  scorer.layout.codewords
+}
+
+// Most useful swaps keep a level near its old codeword or near a similar level's, so those are
+// favored. But any swap can be picked.
+fn pick_swap(layout: Layout, edit rng: random.Rng) -> Swap {
+  count = layout.codewords.size
+  level = rng.below(count)
+  similar = layout.codewords[rng.between(max(level - 2, 0), min(level + 2, count - 1))]
+  own = layout.codewords[level]
+  target = match rng.below(4) {
+    0 => similar
+    1 => similar ^ (1 << rng.below(layout.bits))
+    2 => own ^ (1 << rng.below(layout.bits)) ^ (1 << rng.below(layout.bits))
+    else => own
+  }
+
+  if target != own { return Swap { level, target } }
+  Swap { level, target: own ^ rng.between(1, (1 << layout.bits) - 1) }
+}
+
+// A temperature that falls by the same factor at each step.
+type Schedule { temperature: F64, cooling: F64 }
+
+fn Schedule.new(first: F64, last: F64, steps: Int) -> Schedule {
+  Schedule { temperature: first, cooling: (last / first).pow(1.0 / F64(steps)) }
+}
+
+// Returns how much worse the next swap may make things, which lets a search out of a dead end.
+fn Schedule.slack(edit self, edit rng: random.Rng) -> F64 {
+  @temperature *= @cooling
+  -@temperature * (1.0 - rng.float()).ln()
+}

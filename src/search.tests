@@ -1,0 +1,50 @@
+import ./samples { any_link, even_link, odd_link }
+
+// Returns the least harm of any acceptable tables whose codewords begin with those that are chosen.
+fn least_by_trying_all(link: Link, chosen: List<Pattern>) -> F64 {
+  if chosen.size == link.levels.size {
+    tables = decoder.complete(link, chosen)
+    return if tables.is_acceptable(link) { tables.harm(link) } else { F64.infinity() }
+  }
+
+  var least = F64.infinity()
+  for word in 0..link.pattern_count() {
+    if not chosen.has(word) {
+      least = min(least, least_by_trying_all(link, chosen + [Pattern(word)]))
+    }
+  }
+
+  least
+}
+
+fn least_found(link: Link, effort: Effort) -> F64 { run(link, effort)?.harm else F64.infinity() }
+
+test "on these small links, it finds the best tables there are, or none if there are none" {
+  set_time_limit(120s)
+  var rng = random.new(each(0..12))
+  (bits, level_count) = each((2, 3), (2, 4), (3, 3), (3, 5), (3, 6), (4, 4))
+  link = odd_link(edit rng, bits, level_count)
+
+  // Flipping one bit of every codeword changes nothing, so the first may as well be 0.
+  least = least_by_trying_all(link, [0])
+  found = least_found(link, Effort { rounds: 6, swaps: 500, seed: 1 })
+  expect found == least or (found - least).abs() <= 1e-12
+}
+
+test "it swaps its way to the allowed jump when no start keeps it" {
+  link = even_link(12, [0.01; 4], 40)
+  expect run(link, Effort { rounds: 3, swaps: 0, seed: 1 }) is none
+  expect run(link, Effort { rounds: 3, swaps: 2000, seed: 1 }) is not none
+}
+
+test "more rounds never give costlier tables" (seed: u32) {
+  var rng = random.new(seed)
+  link = any_link(edit rng, 4)
+  harms =
+    [0, 1, 2, 4].map(rounds => least_found(link, Effort { rounds: u16(rounds), swaps: 30, seed }))
+  for at in 1..harms.size { expect harms[at] <= harms[at - 1] }
+}
+
+test "a single level needs no search" {
+  expect run(even_link(1, [0.5], 0), Effort { rounds: 3, swaps: 10, seed: 1 })?.harm == 0.0
+}
