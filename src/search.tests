@@ -27,8 +27,18 @@ test "on these small links, it finds the best tables there are, or none if there
 
   // Flipping one bit of every codeword changes nothing, so the first may as well be 0.
   least = least_by_trying_all(link, [0])
-  found = least_found(link, Effort { rounds: 6, swaps: 500, seed: 1 })
+  found = least_found(link, Effort { rounds: 24, swaps: 2000, seed: 1 })
   expect found == least or (found - least).abs() <= 1e-12
+}
+
+test "it finds a code that corrects every single flip, when there's just room for one" {
+  link = even_link(16, [1e-4; 7], 0, hold_cost: 50.0)
+  found = try run(link, Effort { rounds: 3, swaps: 3000, seed: 1 })
+  for level, word in found.tables.encode {
+    for bit in 0..7 {
+      expect found.tables.decode[word ^ (1 << bit)] == :feel(level)
+    }
+  }
 }
 
 test "it swaps its way to the allowed jump when no start keeps it" {

@@ -2,7 +2,7 @@
 import random
 import ./link { Link, Pattern }
 
-pub type Start = gray | by_weight | shuffled
+pub type Start = gray | far_apart | by_weight | shuffled
 
 // Each level's codeword is its position, as on a link that nobody has tuned.
 pub fn counting(link: Link) -> List<Pattern> {
@@ -14,6 +14,7 @@ pub fn counting(link: Link) -> List<Pattern> {
 pub fn Start.codewords(self, link: Link, edit rng: random.Rng) -> List<Pattern> {
   var words = match self {
     :gray => gray(link)
+    :far_apart => far_apart(link)
     :by_weight => by_weight(link)
     :shuffled => rng.sample(all_patterns(link), link.levels.size)
   }
@@ -37,7 +38,33 @@ fn all_patterns(link: Link) -> List<Pattern> {
 // allowed jump can be kept however small it is.
 fn gray(link: Link) -> List<Pattern> {
   step = if 2 * link.levels.size <= link.pattern_count() { 2 } else { 1 }
-  List.filled_by(link.levels.size, level => Pattern((level * step) ^ ((level * step) >> 1)))
+  List.filled_by(link.levels.size, level => gray_code(level * step))
+}
+
+fn gray_code(position: Pattern) -> Pattern { position ^ (position >> 1) }
+
+// An error-correcting code, such as Hamming's, with as many flips between codewords as this finds
+// room for. Swaps alone seldom find one, since it only pays off once every codeword is in place.
+fn far_apart(link: Link) -> List<Pattern> {
+  count = link.levels.size
+  size = 1 << u64(count - 1).bit_width()
+  for distance in reverse 1..link.bits() + 1 {
+    words = lexicode(link, distance, size) else continue
+    return List.filled_by(count, level => words[gray_code(level)])
+  }
+
+  panic("a link has a pattern for every level")
+}
+
+// Takes each pattern in turn that's at least `distance` flips from those already taken.
+fn lexicode(link: Link, distance: Int, size: Int) -> List<Pattern>? {
+  var words = List<Pattern>()
+  for pattern in 0..link.pattern_count() {
+    if words.all(word => u64(word ^ pattern).count_ones() >= distance) { words.push(pattern) }
+    if words.size == size { return words }
+  }
+
+  none
 }
 
 // Harper's order: by the number of ones, and then from the highest pattern down. When every pattern

@@ -25,3 +25,12 @@ test "the start by weight meets the known smallest jump of a full code" {
   expect strain(even_link(1 << bits, rates, u32(10 * skip)), :by_weight) == 0
   expect strain(even_link(1 << bits, rates, u32(10 * skip - 1)), :by_weight) > 0
 }
+
+test "the far-apart start matches the classic codes" {
+  // Repetition, Hamming, extended Hamming and shortened Hamming, and then no room at all.
+  (count, bits, distance) = each((2, 5, 5), (16, 7, 3), (16, 8, 4), (100, 11, 3), (5, 3, 1))
+  words = far_apart(even_link(count, List.filled(bits, 0.1), 0))
+  for at, word in words {
+    expect words[..at].all(other => u64(word ^ other).count_ones() >= distance)
+  }
+}
