@@ -1,0 +1,82 @@
+// The tables and their worst single flips, as text for people to read.
+import printf
+import unicode
+import ./best { Scored, is_sound }
+import ./decoder
+import ./flips { Flip }
+import ./link { Link, Pattern }
+import ./starts
+import ./tables { Action, Tables }
+
+pub fn text(link: Link, found: Scored, worst_count: Size) -> Text {
+  proved require is_sound(link, found)
+
+  ranked = flips.worst_first(link, found.tables)
+  sections = [
+    summary(link, found, ranked),
+    encode_table(link, found.tables),
+    decode_table(link, found.tables),
+    worst_flips(link, ranked, worst_count),
+  ]
+  sections.join("\n")
+}
+
+fn summary(link: Link, found: Scored, ranked: [Flip]) -> Text {
+  untuned = decoder.complete(link, starts.counting(link))
+  warning = if untuned.is_acceptable(link) { "" } else { ", which jump too far" }
+  largest = ranked.map(flip => flip.jump).max() else panic("every codeword has a bit to flip")
+  corrected = ranked.count(flip => flip.is_corrected())
+  held = ranked.count(flip => flip.action is :hold)
+
+  "Expected harm per sample: {number(found.harm)}\n"
+    + "With plain binary codewords{warning}: {number(untuned.harm(link))}\n"
+    + "Largest jump from a single flip: {largest} of the {link.allowed_jump} allowed\n"
+    + "Single flips: {corrected} corrected, {held} held, "
+    + "{ranked.size - corrected - held} felt as another level\n"
+}
+
+fn encode_table(link: Link, tables: Tables) -> Text {
+  var rows: List<List<Text>> = [["level", "pressure", "codeword"]]
+  for level, word in tables.encode {
+    rows.push(["{level}", "{link.levels[level].pressure}", binary(link, word)])
+  }
+
+  section("Encode", rows)
+}
+
+fn decode_table(link: Link, tables: Tables) -> Text {
+  var rows: List<List<Text>> = [["received", "felt"]]
+  for pattern, action in tables.decode { rows.push([binary(link, pattern), outcome(action)]) }
+  section("Decode", rows)
+}
+
+fn worst_flips(link: Link, ranked: [Flip], count: Size) -> Text {
+  var rows: List<List<Text>> = [["sent", "bit", "received", "felt", "jump", "cost"]]
+  for flip in ranked.filter(flip => not flip.is_corrected()).first_items(count) {
+    jump = if flip.action is :hold { "-" } else { "{flip.jump}" }
+    rows.push([
+      "{flip.sent}",
+      "{flip.bit}",
+      binary(link, flip.received),
+      outcome(flip.action),
+      jump,
+      number(flip.cost),
+    ])
+  }
+
+  section("Worst single flips", rows)
+}
+
+fn section(title: Str, rows: [List<Text>]) -> Text {
+  "{title}\n" + unicode.format_table(rows, rows[0].map(_ => unicode.Align.right))
+}
+
+fn outcome(action: Action) -> Text {
+  match action {
+    :feel(level) => "{level}"
+    :hold => "hold"
+  }
+}
+
+fn binary(link: Link, pattern: Pattern) -> Text { pattern.to_radix(2, width: link.bits()) }
+fn number(value: F64) -> Text { printf.format_double(value, 'g', 6) }
