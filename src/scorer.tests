@@ -45,3 +45,13 @@ test "thousands of swaps on a very clean link don't let the score drift" {
 
   expect (scorer.harm / fresh_harm(link, scorer.layout) - 1.0).abs() <= 1e-4
 }
+
+test "on a wide link, where most patterns are far from a swap, leads stay true as they wear" {
+  var rng = random.new(each(1, 2))
+  link = even_link(9, [0.001, 0.002, 0.004, 0.01, 0.01, 0.02, 0.05, 0.1], each(10, 80), 3.0)
+  var scorer = Scorer.new(link, Layout.new(link, any_codewords(edit rng, link)))
+  for _ in 0..200 {
+    _ = scorer.try_swap(any_swap(edit rng, link), scorer.harm * 1.1)
+    expect (scorer.harm - fresh_harm(link, scorer.layout)).abs() <= 1e-12
+  }
+}
