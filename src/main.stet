@@ -3,6 +3,7 @@
 import cli
 import io
 import system
+import ./header
 import ./link { Link }
 import ./report
 import ./search { Effort }
@@ -16,6 +17,7 @@ data Options {
   swaps: u32 = 50_000,  // how many swaps to try in each round
   seed: Int = 1,        // another seed gives another search
   worst: u32 = 10,      // how many of the worst single flips to list
+  c_header: Bool,       // print the tables as C, in place of the report
 }
 
 Options is cli.Cli { file as "FILE" }
@@ -38,7 +40,12 @@ fn main() -> u8 {
   given = read_link(options.file) catch e { return report_error(2, "{e}") }
   effort = Effort { rounds: options.rounds, swaps: options.swaps, seed: options.seed }
   found = search.run(given, effort) else return report_error(1, nothing_found(given))
-  output = report.text(given, found, options.worst)
+  output = if options.c_header {
+    header.text(given, found)
+  } else {
+    report.text(given, found, options.worst)
+  }
+
   io.with_stdout(print => print(output)) catch e {
     return report_error(3, "the output is incomplete: {e}")
   }

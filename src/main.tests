@@ -50,6 +50,24 @@ test "a small link's whole report" with scenarios {
   })
 }
 
+test "the same tables as a C header" with scenarios {
+  with_tool(() => {
+    expect run_command("small.json --swaps 100 --c-header").stdout.ends_with("""
+      #define GENTLE_BITS 2
+      #define GENTLE_HOLD 3
+
+      static const uint8_t gentle_encode[3] = \{
+        3, 1, 0,
+      };
+
+      static const uint8_t gentle_decode[4] = \{
+        2, 1, 3, 0,
+      };
+
+      """)
+  })
+}
+
 test "standard input gives the same report as a file" with scenarios {
   with_tool(() => {
     expect run_command("--swaps 100", input: small) == run_command("small.json --swaps 100")

@@ -5,6 +5,7 @@ import json
 import math
 import os
 import random
+import re
 import subprocess
 
 
@@ -86,6 +87,15 @@ def audit(link, report):
         )
         assert math.isclose(risk(received, decode[received]), least, rel_tol=1e-12)
 
+    return encode, decode
+
+
+def read_header(header):
+    hold = int(re.search(r"#define GENTLE_HOLD (\d+)", header)[1])
+    arrays = re.findall(r"\{(.*?),\s*\}", header, re.DOTALL)
+    encode, decode = [json.loads(f"[{entries}]") for entries in arrays]
+    return encode, [None if entry == hold else entry for entry in decode]
+
 
 rng = random.Random(1)
 audited = 0
@@ -104,4 +114,5 @@ assert audited >= 100
 largest_link = make_link(rng, 12, 256)
 result = run(largest_link, "--rounds", "4", "--swaps", "2000")
 assert result.returncode == 0, result.stderr
-audit(largest_link, result.stdout)
+header = run(largest_link, "--rounds", "4", "--swaps", "2000", "--c-header")
+assert audit(largest_link, result.stdout) == read_header(header.stdout)
