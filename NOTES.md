@@ -22,3 +22,17 @@
 5. A pattern that isn't a codeword is marked "hold" exactly when no level that the jump allows would
    do less harm. Otherwise it decodes to the allowed level that does least.
 6. The expected harm and the worst flips that are printed are those of the printed tables.
+
+## Other rules
+- When actions tie for a pattern, holding wins, and then the lighter level.
+- The allowed jump also covers bits whose error rate is 0, and levels whose frequency is 0.
+- Several flips in one sample count toward expected harm, but their jump isn't limited.
+- The worst flips are ranked by cost, then by jump, and then by level and bit. How likely they are
+  doesn't count. Holds are listed, and corrected flips aren't.
+- Plain binary codewords are scored with their own best decode table. If they're acceptable, the
+  result never costs more than they do.
+- With one more bit than the levels need, tables are always found, however small the allowed jump.
+- The same input and options give the same output, and more rounds never give costlier tables.
+- Patterns are printed with bit 0 on the right.
+- Unknown fields are refused. Pressures and the jump are below 2^32, and costs and frequencies are
+  from 0 to 1e100.
