@@ -46,9 +46,8 @@ and 13 s and 66 MB for 256 levels on 12 bits.
   prints them. The check is proved to pass exactly when every level has its own codeword, each
   codeword decodes to its own level, and every single flip is either held or felt within the allowed
   jump.
-- The best accepted tables are only ever replaced by ones with a lower harm, and no acceptable tables
-  that a round proposes have a lower harm than those that are printed. The formula for harm is only
-  tested.
+- The best accepted tables are only ever replaced by ones with a lower harm, and acceptable tables
+  are only passed over for ones whose harm is no higher. The formula for harm is only tested.
 - Given each action's harm and which levels are allowed, a pattern is held exactly when no allowed
   level does less harm, and otherwise gets an allowed level that does least. Working out those harms
   and levels is only tested.

@@ -12,6 +12,9 @@ import ./scorer { Scorer }
 import ./starts { Start }
 import ./tables { Tables, keeps_rules }
 
+// Each round's tables stay in memory until its batch has been offered.
+const rounds_per_batch = 256
+
 pub data Effort {
   rounds: u16,
   swaps: u32,  // to try in each round as it lowers the harm. Its other stages are in proportion
@@ -22,22 +25,29 @@ pub data Effort {
 pub fn run(link: Link, effort: Effort) -> Scored? {
   claim if result is some(found) { is_sound(link, found) }
 
-  var proposals = parallel.filled_by(effort.rounds, round => propose(link, effort, round))
-  proposals.insert(0, decoder.complete(link, starts.counting(link)))
-  cheapest(link, proposals)
+  var best = Best.new()
+  best.offer(link, decoder.complete(link, starts.counting(link)))
+  for first in 0..Int(effort.rounds) by rounds_per_batch {
+    count = min(rounds_per_batch, effort.rounds - first)
+    offer_all(edit best, link, parallel.filled_by(count, at => propose(link, effort, first + at)))
+  }
+
+  best.kept
 }
 
-fn cheapest(link: Link, proposals: [Tables]) -> Scored? {
-  claim if result is some(found) { is_sound(link, found) }
+fn offer_all(edit best: Best, link: Link, proposals: [Tables]) {
+  claim identical(best.kept, old best.kept) or (best.kept is some(after) and is_sound(link, after))
+  claim if old best.kept is some(before) {
+    best.kept is some(after) and (identical(after, before) or after.harm < before.harm)
+  }
+
   claim every tables in proposals {
     if keeps_rules(link, tables) {
-      result is some(found) and not (tables.harm(link) < found.harm)
+      best.kept is some(after) and not (tables.harm(link) < after.harm)
     }
   }
 
-  var best = Best.new()
   for tables in proposals { best.offer(link, tables) }
-  best.kept
 }
 
 // A round has its own random numbers, so its result doesn't depend on the number of rounds or

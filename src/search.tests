@@ -58,3 +58,11 @@ test "more rounds never give costlier tables" (seed: u32) {
 test "a single level needs no search" {
   expect run(even_link(1, [0.5], 0), Effort { rounds: 3, swaps: 10, seed: 1 })?.harm == 0.0
 }
+
+test "rounds past the first batch are new ones" {
+  // With no swaps, a round just proposes its start, so a longer search keeps finding better ones.
+  var rng = random.new(3)
+  link = Link { ..odd_link(edit rng, 4, 8), allowed_jump: 1000 }
+  expect least_found(link, Effort { rounds: 8 * rounds_per_batch + 1, swaps: 0, seed: 1 })
+    < least_found(link, Effort { rounds: rounds_per_batch, swaps: 0, seed: 1 })
+}
