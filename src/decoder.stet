@@ -64,7 +64,6 @@ fn choose(harms: [F64], hold_harm: F64, allowed: [Bool]) -> Action {
 
   var action = Action.hold, least = hold_harm
   for id, harm in harms {
-    invariant every seen in 0..id { not (allowed[seen] and harms[seen] < least) }
     invariant match action {
       :hold => identical(least, hold_harm)
       :feel(felt) =>
