@@ -7,11 +7,21 @@ pub data Swap { level: LevelId, target: Pattern }
 // The levels from `start` up to but not including `end`. It's empty if `end` isn't above `start`.
 pub data Window { start: u16, end: u16 }
 
+// A level, and the firmest level that's within its allowed jump.
+data Occupant { level: u8, ceiling: u8 }
+
+// This stands for a spare pattern, since it has no strain beside any level.
+const nobody = Occupant { level: 0, ceiling: 255 }
+
+// The occupants that are one flip from a pattern, with a vector lane for each bit.
+data Neighbors { levels: [u8; 16], ceilings: [u8; 16] }
+
 pub type Layout {
   pub readonly bits: Int,
   pub readonly codewords: List<Pattern>,
-  owners: List<u8?>,    // for each pattern, the level whose codeword it is
-  reach: List<Window>,  // for each level, those that are within its allowed jump
+  owners: List<u8?>,           // for each pattern, the level whose codeword it is
+  neighbors: List<Neighbors>,  // for each pattern
+  reach: List<Window>,         // for each level, those that are within its allowed jump
 
   // Adds up, over the pairs of codewords that are one flip apart, how many levels too far each
   // flip goes. The layout has an acceptable decode table exactly when this is 0.
@@ -28,9 +38,18 @@ pub fn Layout.new(link: Link, take codewords: List<Pattern>) -> Layout {
   }
 
   reach = List.filled_by(codewords.size, level => reach_of(link, level))
-  var layout = Layout { bits: link.bits(), codewords, owners, reach, strain: 0 }
+  alone = Neighbors { levels: [nobody.level; 16], ceilings: [nobody.ceiling; 16] }
+  neighbors = List.filled(link.pattern_count(), alone)
+  var layout = Layout { bits: link.bits(), codewords, owners, neighbors, reach, strain: 0 }
+  for level, word in codewords {
+    layout.place(Occupant { level: u8(level), ceiling: u8(layout.reach[level].end - 1) }, word)
+  }
+
   var from_both_ends = 0
-  for level, word in layout.codewords { from_both_ends += layout.strain_at(level, word, word) }
+  for word in codewords {
+    from_both_ends += layout.strain_at(layout.occupant(word), word)
+  }
+
   layout.strain = from_both_ends / 2
   layout
 }
@@ -57,37 +76,58 @@ pub fn Layout.window(self, pattern: Pattern) -> Window {
   Window { start, end }
 }
 
-// Returns the strain that a level would have at `word`, leaving out whatever is at `ignored`.
-fn Layout.strain_at(self, level: LevelId, word: Pattern, ignored: Pattern) -> Int {
-  var total = 0
+// Reading this from a neighbor's lanes takes no branch on whether the pattern is spare.
+fn Layout.occupant(self, pattern: Pattern) -> Occupant {
+  beside = @neighbors[pattern ^ 1]
+  Occupant { level: beside.levels[0], ceiling: beside.ceilings[0] }
+}
+
+fn Layout.place(edit self, occupant: Occupant, word: Pattern) {
   for bit in 0..@bits {
-    neighbor = word ^ (1 << bit)
-    other = @owner(neighbor) else continue
-    if neighbor != ignored {
-      total += max(0, max(level, other) + 1 - Int(@reach[min(level, other)].end))
-    }
+    edit beside = @neighbors[word ^ (1 << bit)]
+    beside.levels[bit] = occupant.level
+    beside.ceilings[bit] = occupant.ceiling
+  }
+}
+
+// Returns how many levels too far a flip between these two would go.
+inline fn Occupant.strain_beside(self, other: Occupant) -> u8 {
+  max(other.level.saturating_sub(@ceiling), @level.saturating_sub(other.ceiling))
+}
+
+inline fn Layout.strain_at(self, occupant: Occupant, word: Pattern) -> Int {
+  around = @neighbors[word]
+  var strains = [u8(0); 16]
+  for k in 0..16 {
+    strains[k] =
+      occupant.strain_beside(Occupant { level: around.levels[k], ceiling: around.ceilings[k] })
   }
 
+  var total = 0
+  for k in 0..16 { total += strains[k] }
   total
 }
 
-// Only the two patterns' neighbors matter. If they're each other's, that pair's strain stays the
-// same.
-pub fn Layout.strain_after(self, swap: Swap) -> Int {
+// Only the two patterns' neighbors matter.
+pub inline fn Layout.strain_after(self, swap: Swap) -> Int {
   source = @codewords[swap.level]
-  var strain = @strain
-    + @strain_at(swap.level, swap.target, source)
-    - @strain_at(swap.level, source, swap.target)
-  if @owner(swap.target) is some(other) {
-    strain += @strain_at(other, source, swap.target) - @strain_at(other, swap.target, source)
-  }
+  mover = @occupant(source)
+  displaced = @occupant(swap.target)
+  added = @strain_at(mover, swap.target) + @strain_at(displaced, source)
+  if @strain == 0 { return added }
 
-  strain
+  // If they're each other's neighbors, that pair's strain stays, though both ends count it here.
+  removed = @strain_at(mover, source) + @strain_at(displaced, swap.target)
+  kept = Int(mover.strain_beside(displaced)) * Int(u64(source ^ swap.target).is_power_of_two())
+  @strain + added - removed + 2 * kept
 }
 
 pub fn Layout.apply(edit self, swap: Swap) {
   @strain = @strain_after(swap)
   source = @codewords[swap.level]
+  displaced = @occupant(swap.target)
+  @place(@occupant(source), swap.target)
+  @place(displaced, source)
   if @owner(swap.target) is some(other) { @codewords[other] = source }
   @codewords[swap.level] = swap.target
   @owners.swap(source, swap.target)

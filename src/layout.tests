@@ -14,6 +14,18 @@ test "a swap exchanges two codewords, or moves one to a spare pattern" {
   expect layout.owner(0b10) is none and layout.window(0b10) == Window { start: 1, end: 3 }
 }
 
+fn plain_strain(link: Link, codewords: [Pattern]) -> Int {
+  var strain = 0
+  for firmer, word in codewords {
+    for lighter in 0..firmer {
+      if u64(word ^ codewords[lighter]).count_ones() != 1 { continue }
+      for level in lighter..=firmer { strain += Int(not link.allows(lighter, level)) }
+    }
+  }
+
+  strain
+}
+
 test "after any swaps, the layout is as if it were built afresh" (seed: u32) {
   var rng = random.new(seed)
   link = any_link(edit rng, 4)
@@ -25,6 +37,14 @@ test "after any swaps, the layout is as if it were built afresh" (seed: u32) {
     })
 
     expect layout == Layout.new(link, layout.codewords)
+    expect layout.strain == plain_strain(link, layout.codewords)
     expect (layout.strain == 0) == decoder.complete(link, layout.codewords).is_acceptable(link)
   }
+}
+
+test "the lightest and firmest of the most levels can be neighbors" {
+  link = even_link(256, [0.1; 8], 0)
+  var layout = Layout.new(link, List.filled_by(256, word => Pattern(word)))
+  layout.apply(Swap { level: 255, target: 1 })
+  expect layout.strain == plain_strain(link, layout.codewords)
 }
