@@ -1,0 +1,120 @@
+// Sums up all of a pattern's actions in one row, however many levels there are.
+//
+// View v has a lane for each of the levels v to v + 4, and one for holding. Its two outer lanes
+// stand for all the lighter levels and all the firmer ones. They charge each sender the least that
+// any of those levels would, so an outer lane's risk is never above that of a level that it stands
+// for.
+import ./link { LevelId, Link }
+import ./rows { Row, lesser }
+
+pub const span = 5
+pub const hold_lane = 5
+pub const lighter_lane = 6
+pub const firmer_lane = 7
+
+// A bit for each lane.
+pub type Lanes = u8
+
+pub type Views {
+  pub readonly count: Size,
+
+  // An undamaged codeword does no harm, so as in scorer.stet, that chance is left as 0.
+  pub readonly chances: List<F64>,
+  pub readonly shares: List<F64>,
+
+  // Both have an entry for each view of each sender, and then zeros for a spare pattern.
+  weights: List<Row>,
+  too_far: List<Lanes>,
+}
+
+pub fn Views.new(link: Link) -> Views {
+  count = max(link.levels.size - span, 0) + 1
+  shares = link.shares()
+  size = (shares.size + 1) * count
+  var weights = List.filled(size, rows.zeros), too_far = List.filled(size, Lanes(0))
+  for sent, share in shares {
+    fill_weights(edit weights[sent * count..][..count], link, sent, share)
+    fill_too_far(edit too_far[sent * count..][..count], link, sent)
+  }
+
+  var chances = link.damage_chances()
+  chances[0] = 0.0
+  Views { count, chances, shares, weights, too_far }
+}
+
+fn fill_weights(edit weights: [Row], link: Link, sent: LevelId, share: F64) {
+  costs = link.levels[sent].costs
+
+  // A lane that stands for no level repeats the hold, so it never wins.
+  weights.fill([share * link.levels[sent].hold_cost; 8])
+  for view, edit row in weights {
+    for lane in 0..min(span, costs.size) { row[lane] = share * costs[view + lane] }
+  }
+
+  var least = F64.infinity()
+  for view in 1..weights.size {
+    least = lesser(least, costs[view - 1])
+    weights[view][lighter_lane] = share * least
+  }
+
+  least = F64.infinity()
+  for view in reverse 0..weights.size - 1 {
+    least = lesser(least, costs[view + span])
+    weights[view][firmer_lane] = share * least
+  }
+}
+
+fn fill_too_far(edit too_far: [Lanes], link: Link, sent: LevelId) {
+  for view, edit lanes in too_far {
+    // Of an outer lane's levels, only the one that's nearest the sender needs to be tried.
+    var allowed = Lanes(1 << hold_lane | 1 << lane_of(view, sent))
+    for felt in max(view - 1, 0)..min(view + span + 1, link.levels.size) {
+      if link.allows(sent, felt) { allowed |= Lanes(1 << lane_of(view, felt)) }
+    }
+
+    lanes = ~allowed
+  }
+}
+
+pub fn lane_of(view: Int, level: Int) -> Int {
+  if level < view {
+    lighter_lane
+  } else if level >= view + span {
+    firmer_lane
+  } else {
+    level - view
+  }
+}
+
+pub fn Views.centered_on(self, level: Int) -> Int { (level - span / 2).clamp(0, @count - 1) }
+
+// Stands for the sender at a spare pattern, which has no weight and no allowed jump.
+pub fn Views.nobody(self) -> Int { @shares.size }
+
+// Returns, for each view, the sender's share of the samples times each lane's cost.
+pub inline fn Views.weights_of(self, sender: Int) -> [Row] { @weights[sender * @count..][..@count] }
+
+// Returns the lanes that have no level within the sender's allowed jump.
+pub inline fn Views.too_far_for(self, sender: Int, view: Int) -> Lanes {
+  @too_far[sender * @count + view]
+}
+
+// Returns each lane's risk at a pattern, given the chance that each level's codeword turns into it.
+pub simd fn Views.risks(self, view: Int, arrivals: [F64]) -> Row {
+  // With four sums, no addition has to wait for the one before.
+  var sums = [rows.zeros; 4]
+  whole = arrivals.size - arrivals.size % 4
+  for first in 0..whole by 4 {
+    for at in 0..4 {
+      sums[at] =
+        rows.add_scaled(sums[at], arrivals[first + at], @weights[(first + at) * @count + view])
+    }
+  }
+
+  var sum = rows.add(rows.add(sums[0], sums[1]), rows.add(sums[2], sums[3]))
+  for sent in whole..arrivals.size {
+    sum = rows.add_scaled(sum, arrivals[sent], @weights[sent * @count + view])
+  }
+
+  sum
+}
