@@ -21,6 +21,7 @@ pub type Views {
   // An undamaged codeword does no harm, so as in scorer.stet, that chance is left as 0.
   pub readonly chances: List<F64>,
   pub readonly shares: List<F64>,
+  pub readonly moments: List<F64>,  // each level's share times its number
 
   // Both have an entry for each view of each sender, and then zeros for a spare pattern.
   weights: List<Row>,
@@ -39,7 +40,8 @@ pub fn Views.new(link: Link) -> Views {
 
   var chances = link.damage_chances()
   chances[0] = 0.0
-  Views { count, chances, shares, weights, too_far }
+  moments = List.filled_by(shares.size, level => shares[level] * F64(level))
+  Views { count, chances, shares, moments, weights, too_far }
 }
 
 fn fill_weights(edit weights: [Row], link: Link, sent: LevelId, share: F64) {

@@ -1,0 +1,245 @@
+// Keeps a layout's harm up to date as scorer.stet does, but with one row of risks for each pattern
+// in place of a risk for every action.
+//
+// Each pattern has its own view (views.stet). If no outer lane is the row's least, the pattern is
+// settled: that least lane is its best action of all. A swap unsettles only a handful of patterns,
+// and only those are worked out afresh, in another view.
+import math
+import ./layout { Layout, Swap }
+import ./link { Pattern, max_levels }
+import ./rows { Row, lesser }
+import ./views { Lanes, Views, firmer_lane, hold_lane, lighter_lane, span }
+
+// Patterns are rescored eight at a time.
+pub const min_bits = 3
+
+pub type Sketch {
+  views: read Views,
+  pub readonly layout: Layout,
+  pub readonly harm: F64 = 0.0,
+  rows: List<Row>,  // each pattern's risks, in its view
+  spots: List<Spot>,  // for each pattern
+  vetoes: List<Vetoes>,  // for each pattern
+  least: List<F64>,  // the risk of each pattern's best action
+  arrivals: List<F64>,  // for each level, the chance that it turns into the pattern being settled
+  shifts: [Row; max_levels] = [rows.zeros; max_levels],  // a swap's factors, for each view
+  unsettled: List<Pattern> = [],
+}
+
+data Spot { view: u8, barred: Lanes }
+
+// A byte for each lane, which counts the neighbors whose allowed jump rules that lane out. It
+// starts from a bias, so that its top bit says whether the lane is barred.
+type Vetoes = u64
+
+const spare_bias: Vetoes = 0x7f7f_7f7f_7f7f_7f7f
+const top_bits: Vetoes = 0x8080_8080_8080_8080
+
+// A codeword is always felt as its own level, whatever its neighbors say.
+fn owner_bias(lane: Int) -> Vetoes { top_bits ^ (u64(0x80) << (8 * lane)) }
+
+// The product gathers the eight top bits into its highest byte.
+inline fn barred_by(vetoes: Vetoes) -> Lanes {
+  Lanes(((vetoes & top_bits) *% 0x0002_0408_1020_4081) >> 56)
+}
+
+const one_veto_each: [Vetoes; 256] = veto_table()
+const infinity_in_each: [Row; 256] = infinity_table()
+
+fn veto_table() -> [Vetoes; 256] {
+  var entries = [u64(0); 256]
+  for lanes in 0..256 {
+    for k in 0..8 { entries[lanes] |= u64((lanes >> k) & 1) << (8 * k) }
+  }
+
+  entries
+}
+
+fn infinity_table() -> [Row; 256] {
+  var entries = [rows.zeros; 256]
+  for lanes in 0..256 {
+    entries[lanes] = rows.of(k => if (lanes >> k) & 1 == 1 { F64.infinity() } else { 0.0 })
+  }
+
+  entries
+}
+
+inline fn without(barred: Lanes, row: Row) -> Row { rows.add(row, infinity_in_each[barred]) }
+
+pub fn Sketch.new(views: Views, take layout: Layout) -> Sketch {
+  require layout.bits >= min_bits
+
+  patterns = views.chances.size
+  var sketch = Sketch {
+    views,
+    layout,
+    rows: List.filled(patterns, rows.zeros),
+    spots: List.filled(patterns, Spot { view: 0, barred: 0 }),
+    vetoes: List.filled(patterns, spare_bias),
+    least: List.filled(patterns, 0.0),
+    arrivals: List.filled(views.shares.size, 0.0),
+  }
+
+  for pattern in 0..patterns { sketch.settle(pattern) }
+  sketch.harm = math.sum(sketch.least)
+  sketch
+}
+
+pub fn Sketch.apply(edit self, swap: Swap) {
+  source = @layout.codewords[swap.level]
+  other = @layout.owner(swap.target) else @views.nobody()
+  @layout.apply(swap)
+  @replace_owner(source, swap.level, other)
+  @replace_owner(swap.target, other, swap.level)
+
+  arriving = @views.weights_of(swap.level)
+  leaving = @views.weights_of(other)
+  @shift_rows(source, swap.target, arriving, leaving)
+  while @unsettled.pop() is some(pattern) { @settle(pattern) }
+  @harm = math.sum(@least)
+}
+
+inline fn Sketch.bias(self, owner: Int, view: Int) -> Vetoes {
+  if owner == @views.nobody() { spare_bias } else { owner_bias(views.lane_of(view, owner)) }
+}
+
+// Returns a pattern's vetoes once one of its neighbors has a new owner.
+inline fn Sketch.vetoes_after(self, pattern: Int, before: Int, after: Int) -> Vetoes {
+  view = @spots[pattern].view
+  @vetoes[pattern]
+    - one_veto_each[@views.too_far_for(before, view)]
+    + one_veto_each[@views.too_far_for(after, view)]
+}
+
+inline fn Sketch.set_vetoes(edit self, pattern: Int, vetoes: Vetoes) {
+  @vetoes[pattern] = vetoes
+  @spots[pattern].barred = barred_by(vetoes)
+}
+
+fn Sketch.replace_owner(edit self, word: Pattern, before: Int, after: Int) {
+  view = @spots[word].view
+  @set_vetoes(word, @vetoes[word] - @bias(before, view) + @bias(after, view))
+  for bit in 0..@layout.bits {
+    neighbor = word ^ (1 << bit)
+    @set_vetoes(neighbor, @vetoes_after(neighbor, before, after))
+  }
+}
+
+// Adds a swap's rank-one change to every row, and notes the patterns that it unsettles.
+simd fn Sketch.shift_rows(
+  edit self,
+  source: Pattern,
+  target: Pattern,
+  arriving: [Row],
+  leaving: [Row],
+) {
+  for view, weights in arriving { @shifts[view] = rows.subtract(weights, leaving[view]) }
+
+  chances = @views.chances[..]
+  for first in 0..chances.size by 8 {
+    scales =
+      rows.subtract(chances_from(chances, target, first), chances_from(chances, source, first))
+    edit block = @rows[first..][..8]
+    spots = @spots[first..][..8]
+    var allowed = [rows.zeros; 8]
+    for at in 0..8 {
+      row = rows.add_scaled(block[at], scales[at], @shifts[spots[at].view])
+      block[at] = row
+      allowed[at] = without(spots[at].barred, row)
+    }
+
+    (inner, outer) = rows.least_of_each(allowed)
+    edit least = @least[first..][..8]
+    for k in 0..8 { least[k] = inner[k] }
+
+    var unsettled = u8(0)
+    for k in 0..8 {
+      unsettled |= if outer[k] < inner[k] { u8(1) << k } else { 0 }
+    }
+
+    while unsettled != 0 {
+      @unsettled.push(first + unsettled.trailing_zeros())
+      unsettled &= unsettled - 1
+    }
+  }
+}
+
+// Returns the chances that `word` turns into each of the eight patterns from `first` on.
+inline fn chances_from(chances: [F64], word: Pattern, first: Int) -> Row {
+  block = chances[(word & ~7) ^ first..][..8]
+  unordered = rows.of(k => block[k])
+  var order = [u64(0); 8]
+  for k in 0..8 { order[k] = u64(k ^ word) }
+  rows.of(k => unordered[Int(order[k] & 7)])
+}
+
+// Works out a pattern afresh, in a view that settles it if one can be found.
+fn Sketch.settle(edit self, pattern: Pattern) {
+  for sent, word in @layout.codewords { @arrivals[sent] = @views.chances[word ^ pattern] }
+
+  // A view that's further along has a lower lighter lane and a higher firmer one, so an outer lane
+  // that's too low rules out all the views to one side.
+  var view = @views.centered_on(@likely_level(pattern)), low = 0, high = @views.count - 1, step = 1
+  while low <= high {
+    row = @look(pattern, view)
+    least = inner_least(row)
+    @least[pattern] = least
+    if lesser(row[lighter_lane], row[firmer_lane]) >= least { return }
+    if row[lighter_lane] < least { high = view - 1 }
+    if row[firmer_lane] < least { low = view + 1 }
+    view = ((low + high) / 2).clamp(view - step, view + step)
+    step *= 2
+  }
+
+  @least[pattern] = @least_in_any_view(pattern)
+}
+
+// Guesses a pattern's best level, as the average of the levels that turn into it.
+fn Sketch.likely_level(self, pattern: Pattern) -> Int {
+  if @layout.owner(pattern) is some(level) { return level }
+  mean = math.dot(@arrivals, @views.moments) / math.dot(@arrivals, @views.shares)
+
+  // If no level is allowed, a view between the neighbors has both its outer lanes barred.
+  window = @layout.window(pattern)
+  (first, last) = (Int(window.start), Int(window.end) - 1)
+  (mean + 0.5).to_int_clamped(min(first, last), max(first, last))
+}
+
+// Gives a pattern this view, and returns the risks of the lanes that it's allowed.
+fn Sketch.look(edit self, pattern: Pattern, view: Int) -> Row {
+  @spots[pattern].view = u8(view)
+  @set_vetoes(pattern, @count_vetoes(pattern, view))
+  @rows[pattern] = @views.risks(view, @arrivals)
+  without(@spots[pattern].barred, @rows[pattern])
+}
+
+fn Sketch.count_vetoes(self, pattern: Pattern, view: Int) -> Vetoes {
+  var vetoes = @bias(@layout.owner(pattern) else @views.nobody(), view)
+  for bit in 0..@layout.bits {
+    neighbor = @layout.owner(pattern ^ (1 << bit)) else @views.nobody()
+    vetoes += one_veto_each[@views.too_far_for(neighbor, view)]
+  }
+
+  vetoes
+}
+
+// For a pattern that no one view settles, walks outward until neither outer lane could be least.
+fn Sketch.least_in_any_view(self, pattern: Pattern) -> F64 {
+  var least = @least[pattern]
+  for (lane, step) in [(lighter_lane, -span), (firmer_lane, span)] {
+    var view = Int(@spots[pattern].view), row = without(@spots[pattern].barred, @rows[pattern])
+    while row[lane] < least {
+      view = (view + step).clamp(0, @views.count - 1)
+      row = without(barred_by(@count_vetoes(pattern, view)), @views.risks(view, @arrivals))
+      least = lesser(least, inner_least(row))
+    }
+  }
+
+  least
+}
+
+fn inner_least(row: Row) -> F64 {
+  var least = row[hold_lane]
+  for lane in 0..span { least = lesser(least, row[lane]) }
+  least
+}
