@@ -44,6 +44,17 @@ pub fn any_link(edit rng: random.Rng, max_bits: Int) -> Link {
   odd_link(edit rng, bits, level_count)
 }
 
+// An odd link, or else one whose costs grow with distance, as a real link's do.
+pub fn either_link(edit rng: random.Rng, bits: Int) -> Link {
+  level_count = 1 + rng.below(1 << bits)
+  odd = odd_link(edit rng, bits, level_count)
+  if rng.chance(0.5) { return odd }
+  rates = List.filled_by(bits, _ => 0.05 * rng.float())
+  var even = even_link(level_count, rates, odd.allowed_jump, hold_cost: 20.0 * rng.float())
+  for sent in 0..level_count { even.levels[sent].frequency = 1.0 + 9.0 * rng.float() }
+  even
+}
+
 // A different codeword for each level, with no regard for the allowed jump.
 pub fn any_codewords(edit rng: random.Rng, link: Link) -> List<Pattern> {
   var words = List.filled_by(link.pattern_count(), word => Pattern(word))

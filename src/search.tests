@@ -1,4 +1,5 @@
-import ./samples { any_link, even_link, odd_link }
+import ./plain_search
+import ./samples { any_link, either_link, even_link, odd_link }
 
 // Returns the least harm of any acceptable tables whose codewords begin with those that are chosen.
 fn least_by_trying_all(link: Link, chosen: List<Pattern>) -> F64 {
@@ -65,4 +66,20 @@ test "rounds past the first batch are new ones" {
   link = Link { ..odd_link(edit rng, 4, 8), allowed_jump: 1000 }
   expect least_found(link, Effort { rounds: 8 * rounds_per_batch + 1, swaps: 0, seed: 1 })
     < least_found(link, Effort { rounds: rounds_per_batch, swaps: 0, seed: 1 })
+}
+
+fn matches_plain(link: Link, swaps: u32, seed: Int, round: Int) -> Bool {
+  effort = Effort { rounds: 1, swaps, seed }
+  propose(link, Views.new(link), effort, round) == plain_search.propose(link, effort, round)
+}
+
+test "a round proposes the very tables that the plain search does" (seed: u32, round: u8) {
+  var rng = random.new(seed)
+  bits = rng.between(1, 5)
+  expect matches_plain(either_link(edit rng, bits), 120, seed, round)
+}
+
+test "it does so where equal rates leave only rounding to choose between layouts" {
+  link = even_link(each(3, 6), List.filled(each(4, 5), 0.03), 20)
+  expect matches_plain(link, 1000, 1, each(0..4))
 }

@@ -17,6 +17,7 @@ pub type Sketch {
   views: read Views,
   pub readonly layout: Layout,
   pub readonly harm: F64 = 0.0,
+  pub readonly work: Int = 0,  // the number of rows that it has added
   rows: List<Row>,  // each pattern's risks, in its view
   spots: List<Spot>,  // for each pattern
   vetoes: List<Vetoes>,  // for each pattern
@@ -95,6 +96,7 @@ pub fn Sketch.apply(edit self, swap: Swap) {
   arriving = @views.weights_of(swap.level)
   leaving = @views.weights_of(other)
   @shift_rows(source, swap.target, arriving, leaving)
+  @work += @rows.size
   while @unsettled.pop() is some(pattern) { @settle(pattern) }
   @harm = math.sum(@least)
 }
@@ -209,8 +211,13 @@ fn Sketch.likely_level(self, pattern: Pattern) -> Int {
 fn Sketch.look(edit self, pattern: Pattern, view: Int) -> Row {
   @spots[pattern].view = u8(view)
   @set_vetoes(pattern, @count_vetoes(pattern, view))
-  @rows[pattern] = @views.risks(view, @arrivals)
+  @rows[pattern] = @fresh_row(view)
   without(@spots[pattern].barred, @rows[pattern])
+}
+
+fn Sketch.fresh_row(edit self, view: Int) -> Row {
+  @work += @arrivals.size
+  @views.risks(view, @arrivals)
 }
 
 fn Sketch.count_vetoes(self, pattern: Pattern, view: Int) -> Vetoes {
@@ -224,13 +231,13 @@ fn Sketch.count_vetoes(self, pattern: Pattern, view: Int) -> Vetoes {
 }
 
 // For a pattern that no one view settles, walks outward until neither outer lane could be least.
-fn Sketch.least_in_any_view(self, pattern: Pattern) -> F64 {
+fn Sketch.least_in_any_view(edit self, pattern: Pattern) -> F64 {
   var least = @least[pattern]
   for (lane, step) in [(lighter_lane, -span), (firmer_lane, span)] {
     var view = Int(@spots[pattern].view), row = without(@spots[pattern].barred, @rows[pattern])
     while row[lane] < least {
       view = (view + step).clamp(0, @views.count - 1)
-      row = without(barred_by(@count_vetoes(pattern, view)), @views.risks(view, @arrivals))
+      row = without(barred_by(@count_vetoes(pattern, view)), @fresh_row(view))
       least = lesser(least, inner_least(row))
     }
   }

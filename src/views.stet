@@ -4,8 +4,9 @@
 // stand for all the lighter levels and all the firmer ones. They charge each sender the least that
 // any of those levels would, so an outer lane's risk is never above that of a level that it stands
 // for.
-import ./link { LevelId, Link }
-import ./rows { Row, lesser }
+import math
+import ./link { Level, LevelId, Link }
+import ./rows { Row, greater, lesser }
 
 pub const span = 5
 pub const hold_lane = 5
@@ -21,7 +22,8 @@ pub type Views {
   // An undamaged codeword does no harm, so as in scorer.stet, that chance is left as 0.
   pub readonly chances: List<F64>,
   pub readonly shares: List<F64>,
-  pub readonly moments: List<F64>,  // each level's share times its number
+  pub readonly moments: List<F64>,   // each level's share times its number
+  pub readonly heaviest: List<F64>,  // each sender's largest weight
 
   // Both have an entry for each view of each sender, and then zeros for a spare pattern.
   weights: List<Row>,
@@ -41,7 +43,14 @@ pub fn Views.new(link: Link) -> Views {
   var chances = link.damage_chances()
   chances[0] = 0.0
   moments = List.filled_by(shares.size, level => shares[level] * F64(level))
-  Views { count, chances, shares, moments, weights, too_far }
+  heaviest = List.filled_by(shares.size, sent => shares[sent] * highest_cost(link.levels[sent]))
+  Views { count, chances, shares, moments, heaviest, weights, too_far }
+}
+
+fn highest_cost(level: Level) -> F64 {
+  var highest: F64 = level.hold_cost
+  for cost in level.costs { highest = greater(highest, cost) }
+  highest
 }
 
 fn fill_weights(edit weights: [Row], link: Link, sent: LevelId, share: F64) {
@@ -119,4 +128,16 @@ pub simd fn Views.risks(self, view: Int, arrivals: [F64]) -> Row {
   }
 
   sum
+}
+
+// Estimates the root of the sum of squares of every pattern's highest risk, which sets the scale of
+// rounding errors. One term is for each sender alone, and the other is for their overlaps.
+pub fn Views.typical_risks(self) -> F64 {
+  alone = concentration(@heaviest) * concentration(@chances)
+  math.sum(@heaviest) * math.sum(@chances) * (alone + 1.0 / F64(@chances.size)).sqrt()
+}
+
+fn concentration(amounts: [F64]) -> F64 {
+  total = math.sum(amounts)
+  amounts.sum(amount => (amount / total) * (amount / total))
 }

@@ -1,0 +1,82 @@
+// Decides whether to keep each swap that the search tries.
+//
+// The Scorer is the authority. A QuickJudge makes the same decisions in far less time and memory,
+// but rounds differently. So it gives up wherever rounding could tip a decision, and the search
+// then repeats that stage with the Scorer.
+import ./layout { Layout, Swap }
+import ./scorer { Scorer }
+import ./sketch { Sketch }
+import ./views { Views }
+
+pub type GaveUp = too_close | unsuited
+
+pub trait Judge {
+  current_layout(self) -> read Layout
+  current_harm(self) -> F64
+
+  // The Scorer might rank two harms the other way if they differ by less than this.
+  margin(self) -> F64
+
+  // Makes the swap if that leaves the harm at or under the limit, and returns whether it did.
+  decide(edit self, swap: Swap, limit: F64) -> Bool fails GaveUp
+}
+
+pub Scorer is Judge {
+  fn current_layout(self) -> read Layout { @layout }
+  fn current_harm(self) -> F64 { @harm }
+  fn margin(self) -> F64 { 0.0 }
+  fn decide(edit self, swap: Swap, limit: F64) -> Bool fails GaveUp { @try_swap(swap, limit) }
+}
+
+// For each pattern, the Scorer spends about as long on a try as a sketch does on this many rows.
+const rows_per_try = 4
+
+pub type QuickJudge {
+  sketch: Sketch,
+  noise: F64,      // about the most that one swap's rounding adds to the harm
+  doubt: F64,      // the margin
+  swaps: Int = 0,  // that were made, including any that were undone
+  tries: Int = 0,
+}
+
+pub fn QuickJudge.new(views: Views, take layout: Layout) -> QuickJudge {
+  if layout.bits < sketch.min_bits { fail GaveUp.unsuited }
+
+  // Rounding stops being in proportion to a number's size near the smallest floats.
+  noise = F64.epsilon() * views.typical_risks()
+  if not (noise > 1e-250) { fail GaveUp.unsuited }
+
+  var judge = QuickJudge { sketch: Sketch.new(views, layout), noise, doubt: 0.0 }
+  judge.widen_margin()
+  judge
+}
+
+// Rounding errors go both ways, so they grow as the square root of the number of additions.
+fn QuickJudge.widen_margin(edit self) {
+  @doubt = 4.0 * @noise * F64(@swaps + 2 * (1 << @sketch.layout.bits)).sqrt()
+}
+
+fn QuickJudge.apply(edit self, swap: Swap) {
+  // If costs don't grow with distance, few patterns settle, and the Scorer is the faster.
+  if @sketch.work > (rows_per_try * (@tries + 1000)) << @sketch.layout.bits { fail GaveUp.unsuited }
+
+  @sketch.apply(swap)
+  @swaps += 1
+  @widen_margin()
+}
+
+pub QuickJudge is Judge {
+  fn current_layout(self) -> read Layout { @sketch.layout }
+  fn current_harm(self) -> F64 { @sketch.harm }
+  fn margin(self) -> F64 { @doubt }
+
+  fn decide(edit self, swap: Swap, limit: F64) -> Bool fails GaveUp {
+    @tries += 1
+    undo = Swap { level: swap.level, target: @sketch.layout.codewords[swap.level] }
+    @apply(swap)
+    if (@sketch.harm - limit).abs() < @doubt { fail GaveUp.too_close }
+    if @sketch.harm < limit { return true }
+    @apply(undo)
+    false
+  }
+}
