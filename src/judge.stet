@@ -72,6 +72,9 @@ pub QuickJudge is Judge {
 
   fn decide(edit self, swap: Swap, limit: F64) -> Bool fails GaveUp {
     @tries += 1
+    room = limit - @sketch.harm + @doubt
+    if @sketch.least_rise(swap, room) > room { return false }
+
     undo = Swap { level: swap.level, target: @sketch.layout.codewords[swap.level] }
     @apply(swap)
     if (@sketch.harm - limit).abs() < @doubt { fail GaveUp.too_close }

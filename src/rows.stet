@@ -41,6 +41,15 @@ inline fn fold_pairs(a: Row, b: Row) -> Row {
   )
 }
 
+// Returns the least of `a` in the even lanes, and the least of `b` in the odd ones.
+pub inline fn least_of_two(a: Row, b: Row) -> Row {
+  pairs = fold_pairs(a, b)
+  fours = lesser_lanes(pairs, of(k => pairs[k ^ 2]))
+  lesser_lanes(fours, of(k => fours[k ^ 4]))
+}
+
+pub inline fn least(row: Row) -> F64 { least_of_two(row, row)[0] }
+
 inline fn even_pairs(a: Row, b: Row) -> Row { [a[0], a[1], a[4], a[5], b[0], b[1], b[4], b[5]] }
 inline fn odd_pairs(a: Row, b: Row) -> Row { [a[2], a[3], a[6], a[7], b[2], b[3], b[6], b[7]] }
 

@@ -4,10 +4,13 @@
 // Each pattern has its own view (views.stet). If no outer lane is the row's least, the pattern is
 // settled: that least lane is its best action of all. A swap unsettles only a handful of patterns,
 // and only those are worked out afresh, in another view.
+part bounds
+
 import math
+import ./damage
 import ./layout { Layout, Swap }
 import ./link { Pattern, max_levels }
-import ./rows { Row, lesser }
+import ./rows { Row, greater, lesser }
 import ./views { Lanes, Views, firmer_lane, hold_lane, lighter_lane, span }
 
 // Patterns are rescored eight at a time.
@@ -109,8 +112,8 @@ inline fn Sketch.bias(self, owner: Int, view: Int) -> Vetoes {
 inline fn Sketch.vetoes_after(self, pattern: Int, before: Int, after: Int) -> Vetoes {
   view = @spots[pattern].view
   @vetoes[pattern]
-    - one_veto_each[@views.too_far_for(before, view)]
     + one_veto_each[@views.too_far_for(after, view)]
+    - one_veto_each[@views.too_far_for(before, view)]
 }
 
 inline fn Sketch.set_vetoes(edit self, pattern: Int, vetoes: Vetoes) {
@@ -211,13 +214,13 @@ fn Sketch.likely_level(self, pattern: Pattern) -> Int {
 fn Sketch.look(edit self, pattern: Pattern, view: Int) -> Row {
   @spots[pattern].view = u8(view)
   @set_vetoes(pattern, @count_vetoes(pattern, view))
-  @rows[pattern] = @fresh_row(view)
+  @rows[pattern] = @fresh_row(pattern, view)
   without(@spots[pattern].barred, @rows[pattern])
 }
 
-fn Sketch.fresh_row(edit self, view: Int) -> Row {
+fn Sketch.fresh_row(edit self, pattern: Pattern, view: Int) -> Row {
   @work += @arrivals.size
-  @views.risks(view, @arrivals)
+  @views.risks(pattern, view, @layout.codewords)
 }
 
 fn Sketch.count_vetoes(self, pattern: Pattern, view: Int) -> Vetoes {
@@ -237,7 +240,7 @@ fn Sketch.least_in_any_view(edit self, pattern: Pattern) -> F64 {
     var view = Int(@spots[pattern].view), row = without(@spots[pattern].barred, @rows[pattern])
     while row[lane] < least {
       view = (view + step).clamp(0, @views.count - 1)
-      row = without(barred_by(@count_vetoes(pattern, view)), @fresh_row(view))
+      row = without(barred_by(@count_vetoes(pattern, view)), @fresh_row(pattern, view))
       least = lesser(least, inner_least(row))
     }
   }

@@ -22,3 +22,21 @@ test "after any swaps, the harm is that of scoring afresh" (seed: u32) {
     sketch.apply(any_swap(edit rng, link))
   }
 }
+
+test "a swap never adds less harm than its bound" (seed: u32) {
+  var rng = random.new(seed)
+  bits = rng.between(min_bits, 5)
+  link = either_link(edit rng, bits)
+  all_views = Views.new(link)
+  var sketch = Sketch.new(all_views, Layout.new(link, any_codewords(edit rng, link)))
+  for _ in 0..20 {
+    swap = any_swap(edit rng, link)
+    if swap.target == sketch.layout.codewords[swap.level] { continue }
+    before = copy sketch
+    sketch.apply(swap)
+
+    // Asking for the true rise makes the bound go as far as it can.
+    rise = sketch.harm - before.harm
+    for enough in [0.0, rise / 2.0, rise] { expect before.least_rise(swap, enough) <= rise + 1e-12 }
+  }
+}

@@ -5,7 +5,8 @@
 // any of those levels would, so an outer lane's risk is never above that of a level that it stands
 // for.
 import math
-import ./link { Level, LevelId, Link }
+import ./damage
+import ./link { Level, LevelId, Link, Pattern }
 import ./rows { Row, greater, lesser }
 
 pub const span = 5
@@ -16,14 +17,22 @@ pub const firmer_lane = 7
 // A bit for each lane.
 pub type Lanes = u8
 
+// Nearly all swaps of two codewords are between levels that are fewer than this many apart.
+const nearby = 8
+
 pub type Views {
   pub readonly count: Size,
 
   // An undamaged codeword does no harm, so as in scorer.stet, that chance is left as 0.
   pub readonly chances: List<F64>,
+  pub readonly rival_chances: List<F64>,  // the same, but 1 for a single flip or none
+  pub readonly far_damage: List<damage.Group>,
+
+  // These have an entry for each level.
   pub readonly shares: List<F64>,
-  pub readonly moments: List<F64>,   // each level's share times its number
-  pub readonly heaviest: List<F64>,  // each sender's largest weight
+  pub readonly moments: List<F64>,  // its share times its number
+  heaviest: List<F64>,              // its largest weight
+  spreads: List<[F64; nearby]>,     // with itself and the next few
 
   // Both have an entry for each view of each sender, and then zeros for a spare pattern.
   weights: List<Row>,
@@ -42,9 +51,37 @@ pub fn Views.new(link: Link) -> Views {
 
   var chances = link.damage_chances()
   chances[0] = 0.0
-  moments = List.filled_by(shares.size, level => shares[level] * F64(level))
-  heaviest = List.filled_by(shares.size, sent => shares[sent] * highest_cost(link.levels[sent]))
-  Views { count, chances, shares, moments, heaviest, weights, too_far }
+  Views {
+    count,
+    rival_chances: List.filled_by(chances.size, mask => if mask & (mask - 1) == 0 {
+      1.0
+    } else {
+      chances[mask]
+    }),
+    far_damage: damage.likeliest_first(chances),
+    chances,
+    moments: List.filled_by(shares.size, sent => shares[sent] * F64(sent)),
+    heaviest: List.filled_by(shares.size, sent => shares[sent] * highest_cost(link.levels[sent])),
+    spreads: List.filled_by(shares.size, sent => spreads_from(link.levels[sent..], shares[sent..])),
+    shares,
+    weights,
+    too_far,
+  }
+}
+
+fn spreads_from(levels: [Level], shares: [F64]) -> [F64; nearby] {
+  var spreads = [0.0; nearby]
+  for gap, other in levels.first_items(nearby) {
+    var low = shares[0] * levels[0].hold_cost - shares[gap] * other.hold_cost, high = low
+    for felt, cost in levels[0].costs {
+      shift = shares[0] * cost - shares[gap] * other.costs[felt]
+      (low, high) = (lesser(low, shift), greater(high, shift))
+    }
+
+    spreads[gap] = high - low
+  }
+
+  spreads
 }
 
 fn highest_cost(level: Level) -> F64 {
@@ -110,21 +147,31 @@ pub inline fn Views.too_far_for(self, sender: Int, view: Int) -> Lanes {
   @too_far[sender * @count + view]
 }
 
-// Returns each lane's risk at a pattern, given the chance that each level's codeword turns into it.
-pub simd fn Views.risks(self, view: Int, arrivals: [F64]) -> Row {
+// Returns at least the range, over all actions, of the difference between two senders' weights.
+pub inline fn Views.spread(self, level: Int, other: Int) -> F64 {
+  if other == @nobody() { return @heaviest[level] }
+  gap = (level - other).abs()
+  if gap < nearby { @spreads[min(level, other)][gap] } else { @heaviest[level] + @heaviest[other] }
+}
+
+// Works out each lane's risk at a pattern afresh.
+pub simd fn Views.risks(self, pattern: Int, view: Int, codewords: [Pattern]) -> Row {
   // With four sums, no addition has to wait for the one before.
   var sums = [rows.zeros; 4]
-  whole = arrivals.size - arrivals.size % 4
+  whole = codewords.size - codewords.size % 4
   for first in 0..whole by 4 {
     for at in 0..4 {
-      sums[at] =
-        rows.add_scaled(sums[at], arrivals[first + at], @weights[(first + at) * @count + view])
+      sums[at] = rows.add_scaled(
+        sums[at],
+        @chances[codewords[first + at] ^ pattern],
+        @weights[(first + at) * @count + view],
+      )
     }
   }
 
   var sum = rows.add(rows.add(sums[0], sums[1]), rows.add(sums[2], sums[3]))
-  for sent in whole..arrivals.size {
-    sum = rows.add_scaled(sum, arrivals[sent], @weights[sent * @count + view])
+  for sent in whole..codewords.size {
+    sum = rows.add_scaled(sum, @chances[codewords[sent] ^ pattern], @weights[sent * @count + view])
   }
 
   sum

@@ -1,0 +1,154 @@
+// Shows that a swap would add too much harm from a few patterns' rows, without making it.
+//
+// A row's least lane is never above its pattern's best risk, whether or not the pattern is settled.
+// So the patterns near the two codewords give a lower bound, and the rest can be bounded all at
+// once.
+part of sketch
+
+// A swap, with what it takes to rescore one row.
+data Trial {
+  level: Int,
+  other: Int,
+  source: Pattern,
+  target: Pattern,
+  arriving: [Row],
+  leaving: [Row],
+}
+
+inline fn Sketch.trial(self, swap: Swap) -> Trial {
+  other = @layout.owner(swap.target) else @views.nobody()
+  Trial {
+    level: swap.level,
+    other,
+    source: @layout.codewords[swap.level],
+    target: swap.target,
+    arriving: @views.weights_of(swap.level),
+    leaving: @views.weights_of(other),
+  }
+}
+
+// Returns a lower bound on the harm that the swap adds. It stops improving the bound once it's
+// above `enough`, or looks as if it never will be.
+pub simd fn Sketch.least_rise(self, swap: Swap, enough: F64) -> F64 {
+  trial = @trial(swap)
+  var rise = @rise_at_codewords(trial) + @rise_beside_codewords(trial)
+
+  // The most that a pattern on each side could gain, for each unit of the chance of reaching it.
+  spread = @views.spread(trial.level, trial.other)
+  var has_looked = false
+  for group in @views.far_damage {
+    unseen = spread * group.chance_from_here
+    if rise - unseen > enough { return rise - unseen }
+    if rise + hope * unseen < enough {
+      if not has_looked { rise += @hidden_rise(trial, enough - rise + unseen) }
+      has_looked = true
+      if rise - unseen > enough or rise + hope * unseen < enough { return rise - unseen }
+    }
+
+    rise += @rise_further_out(trial, group)
+  }
+
+  rise
+}
+
+// An outer lane hides most of the harm of a level that arrives from far outside the view. Returns
+// how much more shows at the target and beside it in a view of that level, stopping once it's
+// `enough`.
+simd fn Sketch.hidden_rise(self, trial: Trial, enough: F64) -> F64 {
+  view = @views.centered_on(trial.level)
+  shift = rows.subtract(trial.arriving[view], trial.leaving[view])
+  apart = trial.source ^ trial.target
+  var rise = 0.0
+  lane = views.lane_of(@spots[trial.target].view, trial.level)
+  if lane >= span {
+    scale = -@views.chances[apart]
+    row = rows.add_scaled(@views.risks(trial.target, view, @layout.codewords), scale, shift)
+    rise += row[trial.level - view] - @shifted(trial, trial.target, scale)[lane]
+  }
+
+  for bit in reverse 0..@layout.bits {
+    if rise > enough { break }
+    flip = 1 << bit
+    if u64(flip ^ apart).count_ones() < 2 { continue }
+    pattern = trial.target ^ flip
+    scale = @views.chances[flip] - @views.chances[flip ^ apart]
+    seen = without(
+      barred_by(@vetoes_after(pattern, trial.other, trial.level)),
+      @shifted(trial, pattern, scale),
+    )
+    if rows.least(seen) == inner_least(seen) { continue }
+    row = rows.add_scaled(@views.risks(pattern, view, @layout.codewords), scale, shift)
+    rise += greater(
+      rows.least(without(@views.too_far_for(trial.level, view), row)) - rows.least(seen),
+      0.0,
+    )
+  }
+
+  rise
+}
+
+// The patterns that haven't been seen seldom add more than this part of what they could.
+const hope = 0.125
+
+inline fn Sketch.rise_at_codewords(self, trial: Trial) -> F64 {
+  scale = @views.chances[trial.source ^ trial.target]
+  target_view = @spots[trial.target].view
+  lane = views.lane_of(target_view, trial.level)
+  at_target = @rows[trial.target][lane]
+    - scale * (trial.arriving[target_view][lane] - trial.leaving[target_view][lane])
+
+  view = @spots[trial.source].view
+  vetoes = @vetoes[trial.source] - @bias(trial.level, view) + @bias(trial.other, view)
+  at_source = rows.least(without(barred_by(vetoes), @shifted(trial, trial.source, scale)))
+  at_target + at_source - @least[trial.target] - @least[trial.source]
+}
+
+inline fn Sketch.rise_beside_codewords(self, trial: Trial) -> F64 {
+  apart = trial.source ^ trial.target
+  var after = rows.zeros, before = 0.0
+  for bit in 0..@layout.bits {
+    flip = 1 << bit
+    (near_source, near_target) = (trial.source ^ flip, trial.target ^ flip)
+    if flip == apart { continue }
+
+    // A pattern that's beside both codewords keeps its neighbors, and comes up once on each side.
+    is_shared = u64(flip ^ apart).is_power_of_two()
+    (level, other) = (trial.level, if is_shared { trial.level } else { trial.other })
+    var scale = @views.chances[flip] - @views.chances[flip ^ apart]
+    if is_shared { scale = greater(scale, 0.0) }
+    left = without(
+      barred_by(@vetoes_after(near_source, level, other)),
+      @shifted(trial, near_source, -scale),
+    )
+    reached = without(
+      barred_by(@vetoes_after(near_target, other, level)),
+      @shifted(trial, near_target, scale),
+    )
+    after = rows.add(after, rows.least_of_two(left, reached))
+    before += @least[near_source] + @least[near_target]
+  }
+
+  after[0] + after[1] - before
+}
+
+// Each pattern comes up once on each side, and counts on the side that's likelier to turn into it.
+inline fn Sketch.rise_further_out(self, trial: Trial, group: damage.Group) -> F64 {
+  apart = trial.source ^ trial.target
+  var block = [rows.zeros; 8], before = 0.0
+  for at in 0..4 {
+    mask = Int(group.masks[at])
+    (near_source, near_target) = (trial.source ^ mask, trial.target ^ mask)
+    scale = greater(group.chances[at] - @views.rival_chances[mask ^ apart], 0.0)
+    block[2 * at] = without(@spots[near_source].barred, @shifted(trial, near_source, -scale))
+    block[2 * at + 1] = without(@spots[near_target].barred, @shifted(trial, near_target, scale))
+    before += @least[near_source] + @least[near_target]
+  }
+
+  (inner, outer) = rows.least_of_each(block)
+  rows.total(rows.lesser_lanes(inner, outer)) - before
+}
+
+inline fn Sketch.shifted(self, trial: Trial, pattern: Int, scale: F64) -> Row {
+  view = @spots[pattern].view
+  rows.add_scaled(@rows[pattern], scale, rows.subtract(trial.arriving[view], trial.leaving[view]))
+}
