@@ -92,7 +92,7 @@ fn Layout.place(edit self, occupant: Occupant, word: Pattern) {
 
 // Returns how many levels too far a flip between these two would go.
 inline fn Occupant.strain_beside(self, other: Occupant) -> u8 {
-  max(other.level.saturating_sub(@ceiling), @level.saturating_sub(other.ceiling))
+  max(max(other.level, @ceiling) - @ceiling, max(@level, other.ceiling) - other.ceiling)
 }
 
 inline fn Layout.strain_at(self, occupant: Occupant, word: Pattern) -> Int {
@@ -103,7 +103,7 @@ inline fn Layout.strain_at(self, occupant: Occupant, word: Pattern) -> Int {
       occupant.strain_beside(Occupant { level: around.levels[k], ceiling: around.ceilings[k] })
   }
 
-  var total = 0
+  var total: u32 = 0
   for k in 0..16 { total += strains[k] }
   total
 }

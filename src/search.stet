@@ -6,6 +6,7 @@ import parallel
 import random
 import ./best { Best, Scored, is_sound }
 import ./decoder
+import ./draws { Draws }
 import ./judge { GaveUp, Judge, QuickJudge }
 import ./layout { Layout, Swap }
 import ./link { Link, Pattern }
@@ -62,11 +63,12 @@ fn offer_all(edit best: Best, link: Link, proposals: [Tables]) {
 fn propose(link: Link, all_views: Views, effort: Effort, round: Int) -> Tables {
   var rng = random.stream(effort.seed, round)
   var layout = Layout.new(link, Start.all[round % Start.all.size].codewords(link, edit rng))
-  relieve_strain(edit layout, effort.swaps, edit rng)
+  var draws = Draws.new(rng)
+  relieve_strain(edit layout, effort.swaps, edit draws)
   if layout.strain > 0 { return decoder.complete(link, layout.codewords) }
-  rough = Stage.annealing.run(link, all_views, layout, effort.swaps, edit rng)
+  rough = Stage.annealing.run(link, all_views, layout, effort.swaps, edit draws)
   polished =
-    Stage.polishing.run(link, all_views, Layout.new(link, rough), effort.swaps / 8, edit rng)
+    Stage.polishing.run(link, all_views, Layout.new(link, rough), effort.swaps / 8, edit draws)
   decoder.complete(link, polished)
 }
 
@@ -79,54 +81,49 @@ fn Stage.run(
   all_views: Views,
   layout: Layout,
   swaps: Int,
-  edit rng: random.Rng,
+  edit draws: Draws,
 ) -> List<Pattern> {
-  unused = copy rng
-  @run_with(QuickJudge.new(all_views, layout), swaps, edit rng) catch _ {
-    rng = unused
-    @run_with(Scorer.new(link, layout), swaps, edit rng) catch _ {
+  unused = copy draws
+  @run_with(QuickJudge.new(all_views, layout), swaps, edit draws) catch _ {
+    draws = unused
+    @run_with(Scorer.new(link, layout), swaps, edit draws) catch _ {
       panic("a Scorer never gives up")
     }
   }
 }
 
-fn Stage.run_with<J: Judge>(
-  self,
-  take judge: J,
-  swaps: Int,
-  edit rng: random.Rng,
-) -> List<Pattern> {
+fn Stage.run_with<J: Judge>(self, take judge: J, swaps: Int, edit draws: Draws) -> List<Pattern> {
   match self {
-    :annealing => lower_harm(edit judge, swaps, edit rng)
-    :polishing => polish(edit judge, swaps, edit rng)
+    :annealing => lower_harm(edit judge, swaps, edit draws)
+    :polishing => polish(edit judge, swaps, edit draws)
   }
 }
 
-fn relieve_strain(edit layout: Layout, swaps: Int, edit rng: random.Rng) {
+fn relieve_strain(edit layout: Layout, swaps: Int, edit draws: Draws) {
   var schedule = Schedule.new(1.0, 0.1, swaps)
   for _ in 0..swaps {
     if layout.strain == 0 { return }
-    swap = pick_swap(layout, edit rng)
-    if F64(layout.strain_after(swap) - layout.strain) <= schedule.slack(edit rng) {
+    swap = pick_swap(layout, edit draws)
+    if F64(layout.strain_after(swap) - layout.strain) <= schedule.slack(edit draws) {
       layout.apply(swap)
     }
   }
 }
 
 // Returns the least harmful codewords without strain that it passes through.
-fn lower_harm<J: Judge>(edit judge: J, swaps: Int, edit rng: random.Rng) -> List<Pattern> {
+fn lower_harm<J: Judge>(edit judge: J, swaps: Int, edit draws: Draws) -> List<Pattern> {
   var best = copy judge.current_layout().codewords, least = judge.current_harm(), is_tied = false
 
   // The slack is a fraction of the harm, and a swap touches a smaller part of it with more levels.
   levels = F64(best.size)
   var schedule = Schedule.new(1.0 / levels, 0.01 / levels, swaps)
   for _ in 0..swaps {
-    swap = pick_swap(judge.current_layout(), edit rng)
+    swap = pick_swap(judge.current_layout(), edit draws)
 
     // Strain uses up slack but isn't ruled out, since a tight jump leaves the layouts without any
     // on islands that no single swap connects.
     added = judge.current_layout().strain_after(swap) - judge.current_layout().strain
-    slack = schedule.slack(edit rng) - F64(added) / levels
+    slack = schedule.slack(edit draws) - F64(added) / levels
     if slack < 0.0 { continue }
 
     limit = judge.current_harm() + judge.current_harm().abs() * slack
@@ -147,9 +144,9 @@ fn lower_harm<J: Judge>(edit judge: J, swaps: Int, edit rng: random.Rng) -> List
 }
 
 // Makes only the swaps that help, to find the gains that were too small to show through the slack.
-fn polish<J: Judge>(edit judge: J, swaps: Int, edit rng: random.Rng) -> List<Pattern> {
+fn polish<J: Judge>(edit judge: J, swaps: Int, edit draws: Draws) -> List<Pattern> {
   for _ in 0..swaps {
-    swap = pick_swap(judge.current_layout(), edit rng)
+    swap = pick_swap(judge.current_layout(), edit draws)
     if judge.current_layout().strain_after(swap) == 0 {
       _ = judge.decide(swap, judge.current_harm())
     }
@@ -160,20 +157,24 @@ fn polish<J: Judge>(edit judge: J, swaps: Int, edit rng: random.Rng) -> List<Pat
 
 // Most useful swaps keep a level near its old codeword or near a similar level's, so those are
 // favored. But any swap can be picked.
-fn pick_swap(layout: Layout, edit rng: random.Rng) -> Swap {
+inline fn pick_swap(layout: Layout, edit draws: Draws) -> Swap {
+  draws.top_up()
   count = layout.codewords.size
-  level = rng.below(count)
-  similar = layout.codewords[rng.between(max(level - 2, 0), min(level + 2, count - 1))]
-  own = layout.codewords[level]
-  target = match rng.below(4) {
-    0 => similar
-    1 => similar ^ (1 << rng.below(layout.bits))
-    2 => own ^ (1 << rng.below(layout.bits)) ^ (1 << rng.below(layout.bits))
-    else => own
-  }
+  level = draws.below(count)
+  lightest = max(level - 2, 0)
+  similar = lightest + draws.below(min(level + 3, count) - lightest)
 
-  if target != own { return Swap { level, target } }
-  Swap { level, target: own ^ rng.between(1, (1 << layout.bits) - 1) }
+  // A kind below 3 is a number of bits to flip: in the similar level's codeword if it's below 2,
+  // and otherwise in the level's own. Any pattern at all is taken if that comes to the level's own.
+  kind = draws.below(4)
+  (flips_one, flips_two) = (((kind + 1) & 2) != 0, kind == 2)
+  first = Int(flips_one) << draws.below_if(flips_one, layout.bits)
+  second = Int(flips_two) << draws.below_if(flips_two, layout.bits)
+  near = layout.codewords[level + (similar - level) * Int(kind < 2)] ^ first ^ second
+
+  is_own = near == layout.codewords[level]
+  leap = Int(is_own) * (1 + draws.below_if(is_own, (1 << layout.bits) - 1))
+  Swap { level, target: near ^ leap }
 }
 
 // A temperature that falls by the same factor at each step.
@@ -184,7 +185,7 @@ fn Schedule.new(first: F64, last: F64, steps: Int) -> Schedule {
 }
 
 // Returns how much worse the next swap may make things, which lets a search out of a dead end.
-fn Schedule.slack(edit self, edit rng: random.Rng) -> F64 {
+fn Schedule.slack(edit self, edit draws: Draws) -> F64 {
   @temperature *= @cooling
-  -@temperature * (1.0 - rng.float()).ln()
+  -@temperature * (1.0 - draws.float()).ln()
 }
