@@ -4,6 +4,7 @@
 // but rounds differently. So it gives up wherever rounding could tip a decision, and the search
 // then repeats that stage with the Scorer.
 import ./layout { Layout, Swap }
+import ./memo { Fingerprint, Memo }
 import ./scorer { Scorer }
 import ./sketch { Sketch }
 import ./views { Views }
@@ -17,6 +18,9 @@ pub trait Judge {
   // The Scorer might rank two harms the other way if they differ by less than this.
   margin(self) -> F64
 
+  // Returns true if a glance shows that the swap would take the harm over the limit.
+  rules_out(edit self, swap: Swap, limit: F64) -> Bool
+
   // Makes the swap if that leaves the harm at or under the limit, and returns whether it did.
   decide(edit self, swap: Swap, limit: F64) -> Bool fails GaveUp
 }
@@ -25,6 +29,7 @@ pub Scorer is Judge {
   fn current_layout(self) -> read Layout { @layout }
   fn current_harm(self) -> F64 { @harm }
   fn margin(self) -> F64 { 0.0 }
+  fn rules_out(edit self, _swap: Swap, _limit: F64) -> Bool { false }
   fn decide(edit self, swap: Swap, limit: F64) -> Bool fails GaveUp { @try_swap(swap, limit) }
 }
 
@@ -33,6 +38,8 @@ const rows_per_try = 4
 
 pub type QuickJudge {
   sketch: Sketch,
+  floors: Memo = Memo.new(),
+  fingerprint: Fingerprint = 0,
   noise: F64,      // about the most that one swap's rounding adds to the harm
   doubt: F64,      // the margin
   swaps: Int = 0,  // that were made, including any that were undone
@@ -70,16 +77,30 @@ pub QuickJudge is Judge {
   fn current_harm(self) -> F64 { @sketch.harm }
   fn margin(self) -> F64 { @doubt }
 
-  fn decide(edit self, swap: Swap, limit: F64) -> Bool fails GaveUp {
+  inline fn rules_out(edit self, swap: Swap, limit: F64) -> Bool {
     @tries += 1
+    @floors.floor(@fingerprint ^ memo.change(@sketch.layout, swap)) > limit + @doubt
+  }
+
+  fn decide(edit self, swap: Swap, limit: F64) -> Bool fails GaveUp {
+    outcome = @fingerprint ^ memo.change(@sketch.layout, swap)
     room = limit - @sketch.harm + @doubt
-    if @sketch.least_rise(swap, room) > room { return false }
+    rise = @sketch.least_rise(swap, room)
+    if rise > room {
+      @floors.put(outcome, @sketch.harm + rise)
+      return false
+    }
 
     undo = Swap { level: swap.level, target: @sketch.layout.codewords[swap.level] }
     @apply(swap)
+    @floors.put(outcome, @sketch.harm)
     if (@sketch.harm - limit).abs() < @doubt { fail GaveUp.too_close }
-    if @sketch.harm < limit { return true }
-    @apply(undo)
-    false
+    if @sketch.harm > limit {
+      @apply(undo)
+      return false
+    }
+
+    @fingerprint = outcome
+    true
   }
 }

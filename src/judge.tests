@@ -13,7 +13,8 @@ test "a quick judge decides as the Scorer does, and stays well inside its margin
     level = rng.below(link.levels.size)
     swap = Swap { level, target: full.layout.codewords[level] ^ rng.between(1, (1 << bits) - 1) }
     limit = full.harm * (1.0 + 0.1 * rng.float()) + 1e-9
-    expect quick.decide(swap, limit) == full.try_swap(swap, limit)
+    expect (not quick.rules_out(swap, limit) and quick.decide(swap, limit))
+      == full.try_swap(swap, limit)
     expect quick.current_layout() == full.layout
     expect (quick.current_harm() - full.harm).abs() <= quick.margin() / 2.0
   }

@@ -99,19 +99,19 @@ fn Stage.run_with<J: Judge>(self, take judge: J, swaps: Int, edit draws: Draws) 
   }
 }
 
-fn relieve_strain(edit layout: Layout, swaps: Int, edit draws: Draws) {
+simd fn relieve_strain(edit layout: Layout, swaps: Int, edit draws: Draws) {
   var schedule = Schedule.new(1.0, 0.1, swaps)
   for _ in 0..swaps {
     if layout.strain == 0 { return }
     swap = pick_swap(layout, edit draws)
-    if F64(layout.strain_after(swap) - layout.strain) <= schedule.slack(edit draws) {
+    if F64(layout.strain_after(swap) - layout.strain) <= schedule.next(edit draws).exact() {
       layout.apply(swap)
     }
   }
 }
 
 // Returns the least harmful codewords without strain that it passes through.
-fn lower_harm<J: Judge>(edit judge: J, swaps: Int, edit draws: Draws) -> List<Pattern> {
+simd fn lower_harm<J: Judge>(edit judge: J, swaps: Int, edit draws: Draws) -> List<Pattern> {
   var best = copy judge.current_layout().codewords, least = judge.current_harm(), is_tied = false
 
   // The slack is a fraction of the harm, and a swap touches a smaller part of it with more levels.
@@ -123,11 +123,9 @@ fn lower_harm<J: Judge>(edit judge: J, swaps: Int, edit draws: Draws) -> List<Pa
     // Strain uses up slack but isn't ruled out, since a tight jump leaves the layouts without any
     // on islands that no single swap connects.
     added = judge.current_layout().strain_after(swap) - judge.current_layout().strain
-    slack = schedule.slack(edit draws) - F64(added) / levels
-    if slack < 0.0 { continue }
-
-    limit = judge.current_harm() + judge.current_harm().abs() * slack
-    if not judge.decide(swap, limit) or judge.current_layout().strain > 0 { continue }
+    slack = schedule.next(edit draws)
+    if not try_swap(edit judge, swap, slack, F64(added) / levels) { continue }
+    if judge.current_layout().strain > 0 { continue }
 
     harm = judge.current_harm()
     if (harm - least).abs() < judge.margin() {
@@ -143,13 +141,22 @@ fn lower_harm<J: Judge>(edit judge: J, swaps: Int, edit draws: Draws) -> List<Pa
   best
 }
 
+// Most swaps are so bad that a rough upper limit on the slack is enough to refuse them.
+inline fn try_swap<J: Judge>(edit judge: J, swap: Swap, slack: Slack, used_up: F64) -> Bool {
+  harm = judge.current_harm()
+  most = slack.at_most() - used_up
+  if most < 0.0 or judge.rules_out(swap, harm + harm.abs() * most) { return false }
+  left = slack.exact() - used_up
+  left >= 0.0 and judge.decide(swap, harm + harm.abs() * left)
+}
+
 // Makes only the swaps that help, to find the gains that were too small to show through the slack.
-fn polish<J: Judge>(edit judge: J, swaps: Int, edit draws: Draws) -> List<Pattern> {
+simd fn polish<J: Judge>(edit judge: J, swaps: Int, edit draws: Draws) -> List<Pattern> {
   for _ in 0..swaps {
     swap = pick_swap(judge.current_layout(), edit draws)
-    if judge.current_layout().strain_after(swap) == 0 {
-      _ = judge.decide(swap, judge.current_harm())
-    }
+    if judge.current_layout().strain_after(swap) > 0 { continue }
+    harm = judge.current_harm()
+    if not judge.rules_out(swap, harm) { _ = judge.decide(swap, harm) }
   }
 
   judge.current_layout().codewords
@@ -184,8 +191,17 @@ fn Schedule.new(first: F64, last: F64, steps: Int) -> Schedule {
   Schedule { temperature: first, cooling: (last / first).pow(1.0 / F64(steps)) }
 }
 
-// Returns how much worse the next swap may make things, which lets a search out of a dead end.
-fn Schedule.slack(edit self, edit draws: Draws) -> F64 {
+inline fn Schedule.next(edit self, edit draws: Draws) -> Slack {
   @temperature *= @cooling
-  -@temperature * (1.0 - draws.float()).ln()
+  Slack { temperature: @temperature, draw: 1.0 - draws.float() }
+}
+
+// How much worse a swap may make things, which lets a search out of a dead end.
+data Slack { temperature: F64, draw: F64 }
+
+fn Slack.exact(self) -> F64 { -@temperature * @draw.ln() }
+
+// A float's bits, read as a number, follow its logarithm in straight lines that lie just below it.
+inline fn Slack.at_most(self) -> F64 {
+  @temperature * (F64((1023 << 52) - Int(@draw.bits())) * (0.69315 / F64(1 << 52)))
 }
