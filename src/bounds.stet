@@ -134,18 +134,23 @@ inline fn Sketch.rise_beside_codewords(self, trial: Trial) -> F64 {
 // Each pattern comes up once on each side, and counts on the side that's likelier to turn into it.
 inline fn Sketch.rise_further_out(self, trial: Trial, group: damage.Group) -> F64 {
   apart = trial.source ^ trial.target
-  var block = [rows.zeros; 8], before = 0.0
-  for at in 0..4 {
-    mask = Int(group.masks[at])
-    (near_source, near_target) = (trial.source ^ mask, trial.target ^ mask)
-    scale = greater(group.chances[at] - @views.rival_chances[mask ^ apart], 0.0)
-    block[2 * at] = without(@spots[near_source].barred, @shifted(trial, near_source, -scale))
-    block[2 * at + 1] = without(@spots[near_target].barred, @shifted(trial, near_target, scale))
-    before += @least[near_source] + @least[near_target]
+  var after = rows.zeros, before = 0.0
+  for first in 0..8 by 4 {
+    var block = [rows.zeros; 8]
+    for at in 0..4 {
+      mask = Int(group.masks[first + at])
+      (near_source, near_target) = (trial.source ^ mask, trial.target ^ mask)
+      scale = greater(group.chances[first + at] - @views.rival_chances[mask ^ apart], 0.0)
+      block[2 * at] = without(@spots[near_source].barred, @shifted(trial, near_source, -scale))
+      block[2 * at + 1] = without(@spots[near_target].barred, @shifted(trial, near_target, scale))
+      before += @least[near_source] + @least[near_target]
+    }
+
+    (inner, outer) = rows.least_of_each(block)
+    after = rows.add(after, rows.lesser_lanes(inner, outer))
   }
 
-  (inner, outer) = rows.least_of_each(block)
-  rows.total(rows.lesser_lanes(inner, outer)) - before
+  rows.total(after) - before
 }
 
 inline fn Sketch.shifted(self, trial: Trial, pattern: Int, scale: F64) -> Row {

@@ -1,33 +1,33 @@
-// The ways that two or more bits can flip, likeliest first.
+// The ways that bits can flip, likeliest first, in groups that fill a vector.
 
-// The last group is filled out with masks of 0 that have no chance.
+// A lane that's left over has a mask of 0 and no chance.
 pub data Group {
-  masks: [u16; 4],
-  chances: [F64; 4],
-  chance_from_here: F64,  // of these masks and all the later ones
+  masks: [u16; 8] = [0; 8],
+  chances: [F64; 8] = [0.0; 8],
+  chance_from_here: F64 = 0.0,  // of these masks and all the later ones
 }
 
-pub fn likeliest_first(chances: [F64]) -> List<Group> {
+// The last group is always empty.
+pub fn likeliest_first(chances: [F64], min_flips: Int) -> List<Group> {
   var masks = List.filled_by(chances.size, mask => u16(mask))
-  masks.retain(mask => mask.count_ones() >= 2)
+  masks.retain(mask => mask.count_ones() >= min_flips)
   masks.sort_by(mask => -chances[mask])
 
-  var groups = List<Group>(), total = 0.0
-  for index in reverse 0..masks.size.ceil_div(4) {
-    var group = Group { masks: [0; 4], chances: [0.0; 4], chance_from_here: 0.0 }
-    for at, mask in masks[4 * index..].first_items(4) {
-      group.masks[at] = mask
-      group.chances[at] = chances[mask]
-      total += chances[mask]
-    }
-
+  var groups = List.filled(masks.size.ceil_div(8) + 1, Group {}), total = 0.0
+  for rank, mask in reverse masks {
+    total += chances[mask]
+    edit group = groups[rank / 8]
+    group.masks[rank % 8] = mask
+    group.chances[rank % 8] = chances[mask]
     group.chance_from_here = total
-    groups.push(group)
   }
 
-  groups.reverse()
   groups
 }
 
-expect likeliest_first([0.0, 9.0, 9.0, 1.0, 9.0, 4.0, 2.0, 8.0])
-  == [Group { masks: [7, 5, 6, 3], chances: [8.0, 4.0, 2.0, 1.0], chance_from_here: 15.0 }]
+test "double and triple flips, in order" {
+  [first, last] =
+    likeliest_first([0.0, 9.0, 9.0, 1.0, 9.0, 4.0, 2.0, 8.0], 2) else panic("not two groups")
+  expect first.masks == [7, 5, 6, 3, 0, 0, 0, 0] and first.chance_from_here == 15.0
+  expect first.chances == [8.0, 4.0, 2.0, 1.0, 0.0, 0.0, 0.0, 0.0] and last == Group {}
+}

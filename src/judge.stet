@@ -40,9 +40,8 @@ pub type QuickJudge {
   sketch: Sketch,
   floors: Memo = Memo.new(),
   fingerprint: Fingerprint = 0,
-  noise: F64,      // about the most that one swap's rounding adds to the harm
-  doubt: F64,      // the margin
-  swaps: Int = 0,  // that were made, including any that were undone
+  noise: F64,  // about the most that one swap's rounding adds to the harm
+  doubt: F64,  // the margin
   tries: Int = 0,
 }
 
@@ -60,7 +59,7 @@ pub fn QuickJudge.new(views: Views, take layout: Layout) -> QuickJudge {
 
 // Rounding errors go both ways, so they grow as the square root of the number of additions.
 fn QuickJudge.widen_margin(edit self) {
-  @doubt = 4.0 * @noise * F64(@swaps + 2 * (1 << @sketch.layout.bits)).sqrt()
+  @doubt = 4.0 * @noise * F64(@sketch.swaps + 2 * (1 << @sketch.layout.bits)).sqrt()
 }
 
 fn QuickJudge.apply(edit self, swap: Swap) {
@@ -68,7 +67,6 @@ fn QuickJudge.apply(edit self, swap: Swap) {
   if @sketch.work > (rows_per_try * (@tries + 1000)) << @sketch.layout.bits { fail GaveUp.unsuited }
 
   @sketch.apply(swap)
-  @swaps += 1
   @widen_margin()
 }
 
@@ -79,7 +77,14 @@ pub QuickJudge is Judge {
 
   inline fn rules_out(edit self, swap: Swap, limit: F64) -> Bool {
     @tries += 1
-    @floors.floor(@fingerprint ^ memo.change(@sketch.layout, swap)) > limit + @doubt
+    outcome = @fingerprint ^ memo.change(@sketch.layout, swap)
+    if @floors.floor(outcome) > limit + @doubt { return true }
+    if @sketch.layout.owner(swap.target) is not none { return false }
+
+    room = limit - @sketch.harm + @doubt
+    rise = @sketch.least_rise_of_move(swap, room)
+    @floors.put(outcome, @sketch.harm + rise)
+    rise > room
   }
 
   fn decide(edit self, swap: Swap, limit: F64) -> Bool fails GaveUp {

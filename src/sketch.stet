@@ -4,7 +4,7 @@
 // Each pattern has its own view (views.stet). If no outer lane is the row's least, the pattern is
 // settled: that least lane is its best action of all. A swap unsettles only a handful of patterns,
 // and only those are worked out afresh, in another view.
-part bounds
+part bounds, moves
 
 import math
 import ./damage
@@ -20,6 +20,7 @@ pub type Sketch {
   views: read Views,
   pub readonly layout: Layout,
   pub readonly harm: F64 = 0.0,
+  pub readonly swaps: Int = 0,  // the number that it has made
   pub readonly work: Int = 0,  // the number of rows that it has added
   rows: List<Row>,  // each pattern's risks, in its view
   spots: List<Spot>,  // for each pattern
@@ -28,7 +29,8 @@ pub type Sketch {
   arrivals: List<F64>,  // for each level, the chance that it turns into the pattern being settled
   shifts: [Row; max_levels] = [rows.zeros; max_levels],  // a swap's factors, for each view
   unsettled: List<Pattern> = [],
-}
+  savings: List<Saving>,  // for each level
+} where spots.size == rows.size, vetoes.size == rows.size, least.size == rows.size
 
 data Spot { view: u8, barred: Lanes }
 
@@ -81,6 +83,7 @@ pub fn Sketch.new(views: Views, take layout: Layout) -> Sketch {
     spots: List.filled(patterns, Spot { view: 0, barred: 0 }),
     vetoes: List.filled(patterns, spare_bias),
     least: List.filled(patterns, 0.0),
+    savings: List.filled(views.shares.size, Saving { swaps: -1, groups: 0, so_far: 0.0 }),
     arrivals: List.filled(views.shares.size, 0.0),
   }
 
@@ -100,6 +103,7 @@ pub fn Sketch.apply(edit self, swap: Swap) {
   leaving = @views.weights_of(other)
   @shift_rows(source, swap.target, arriving, leaving)
   @work += @rows.size
+  @swaps += 1
   while @unsettled.pop() is some(pattern) { @settle(pattern) }
   @harm = math.sum(@least)
 }
@@ -138,7 +142,9 @@ simd fn Sketch.shift_rows(
   arriving: [Row],
   leaving: [Row],
 ) {
-  for view, weights in arriving { @shifts[view] = rows.subtract(weights, leaving[view]) }
+  for view, weights in arriving[..@views.count] {
+    @shifts[view] = rows.subtract(weights, leaving[view])
+  }
 
   chances = @views.chances[..]
   for first in 0..chances.size by 8 {

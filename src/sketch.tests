@@ -32,11 +32,16 @@ test "a swap never adds less harm than its bound" (seed: u32) {
   for _ in 0..20 {
     swap = any_swap(edit rng, link)
     if swap.target == sketch.layout.codewords[swap.level] { continue }
-    before = copy sketch
+    var before = copy sketch
     sketch.apply(swap)
 
     // Asking for the true rise makes the bound go as far as it can.
     rise = sketch.harm - before.harm
-    for enough in [0.0, rise / 2.0, rise] { expect before.least_rise(swap, enough) <= rise + 1e-12 }
+    for enough in [0.0, rise / 2.0, rise] {
+      expect before.least_rise(swap, enough) <= rise + 1e-12
+      if before.layout.owner(swap.target) is none {
+        expect before.least_rise_of_move(swap, enough) <= rise + 1e-12
+      }
+    }
   }
 }

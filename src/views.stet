@@ -26,7 +26,8 @@ pub type Views {
   // An undamaged codeword does no harm, so as in scorer.stet, that chance is left as 0.
   pub readonly chances: List<F64>,
   pub readonly rival_chances: List<F64>,  // the same, but 1 for a single flip or none
-  pub readonly far_damage: List<damage.Group>,
+  pub readonly any_damage: List<damage.Group>,
+  pub readonly far_damage: List<damage.Group>,  // of two flips or more
 
   // These have an entry for each level.
   pub readonly shares: List<F64>,
@@ -42,7 +43,7 @@ pub type Views {
 pub fn Views.new(link: Link) -> Views {
   count = max(link.levels.size - span, 0) + 1
   shares = link.shares()
-  size = (shares.size + 1) * count
+  size = shares.size * count + 256
   var weights = List.filled(size, rows.zeros), too_far = List.filled(size, Lanes(0))
   for sent, share in shares {
     fill_weights(edit weights[sent * count..][..count], link, sent, share)
@@ -58,7 +59,8 @@ pub fn Views.new(link: Link) -> Views {
     } else {
       chances[mask]
     }),
-    far_damage: damage.likeliest_first(chances),
+    any_damage: damage.likeliest_first(chances, 1),
+    far_damage: damage.likeliest_first(chances, 2),
     chances,
     moments: List.filled_by(shares.size, sent => shares[sent] * F64(sent)),
     heaviest: List.filled_by(shares.size, sent => shares[sent] * highest_cost(link.levels[sent])),
@@ -139,8 +141,9 @@ pub fn Views.centered_on(self, level: Int) -> Int { (level - span / 2).clamp(0, 
 // Stands for the sender at a spare pattern, which has no weight and no allowed jump.
 pub fn Views.nobody(self) -> Int { @shares.size }
 
-// Returns, for each view, the sender's share of the samples times each lane's cost.
-pub inline fn Views.weights_of(self, sender: Int) -> [Row] { @weights[sender * @count..][..@count] }
+// Returns, for each view, the sender's share of the samples times each lane's cost. The slice runs
+// on past the last view, so that indexing it by a byte needs no guard.
+pub inline fn Views.weights_of(self, sender: Int) -> [Row] { @weights[sender * @count..][..256] }
 
 // Returns the lanes that have no level within the sender's allowed jump.
 pub inline fn Views.too_far_for(self, sender: Int, view: Int) -> Lanes {

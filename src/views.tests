@@ -7,7 +7,7 @@ test "a lane costs the least of its levels, and is too far only if they all are"
   views = Views.new(link)
   sent = rng.below(link.levels.size)
   level = link.levels[sent]
-  for view, row in views.weights_of(sent) {
+  for view, row in views.weights_of(sent)[..views.count] {
     for lane, weight in row {
       felt = List.filled_by(link.levels.size, id => id).filter(id => lane_of(view, id) == lane)
       cost = felt.map(id => F64(level.costs[id])).min() else level.hold_cost
