@@ -15,22 +15,22 @@ data Trial {
   leaving: [Row],
 }
 
-inline fn Sketch.trial(self, swap: Swap) -> Trial {
-  other = @layout.owner(swap.target) else @views.nobody()
+inline fn Trial.new(all_views: Views, before: Layout, swap: Swap) -> Trial {
+  other = before.sender(swap.target)
   Trial {
     level: swap.level,
     other,
-    source: @layout.codewords[swap.level],
+    source: before.codewords[swap.level],
     target: swap.target,
-    arriving: @views.weights_of(swap.level),
-    leaving: @views.weights_of(other),
+    arriving: all_views.weights_of(swap.level),
+    leaving: all_views.weights_of(other),
   }
 }
 
 // Returns a lower bound on the harm that the swap adds. It stops improving the bound once it's
 // above `enough`, or looks as if it never will be.
 pub simd fn Sketch.least_rise(self, swap: Swap, enough: F64) -> F64 {
-  trial = @trial(swap)
+  trial = Trial.new(@views, @layout, swap)
   var rise = @rise_at_codewords(trial) + @rise_beside_codewords(trial)
 
   // The most that a pattern on each side could gain, for each unit of the chance of reaching it.
@@ -62,7 +62,7 @@ simd fn Sketch.hidden_rise(self, trial: Trial, enough: F64) -> F64 {
   lane = views.lane_of(@spots[trial.target].view, trial.level)
   if lane >= span {
     scale = -@views.chances[apart]
-    row = rows.add_scaled(@views.risks(trial.target, view, @layout.codewords), scale, shift)
+    row = rows.add_scaled(@views.risks(view, @arrivals, trial.target), scale, shift)
     rise += row[trial.level - view] - @shifted(trial, trial.target, scale)[lane]
   }
 
@@ -77,7 +77,7 @@ simd fn Sketch.hidden_rise(self, trial: Trial, enough: F64) -> F64 {
       @shifted(trial, pattern, scale),
     )
     if rows.least(seen) == inner_least(seen) { continue }
-    row = rows.add_scaled(@views.risks(pattern, view, @layout.codewords), scale, shift)
+    row = rows.add_scaled(@views.risks(view, @arrivals, pattern), scale, shift)
     rise += greater(
       rows.least(without(@views.too_far_for(trial.level, view), row)) - rows.least(seen),
       0.0,

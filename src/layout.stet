@@ -19,9 +19,9 @@ data Neighbors { levels: [u8; 16], ceilings: [u8; 16] }
 pub type Layout {
   pub readonly bits: Int,
   pub readonly codewords: List<Pattern>,
-  owners: List<u8?>,           // for each pattern, the level whose codeword it is
+  senders: List<u16>,          // for each pattern, its sender
   neighbors: List<Neighbors>,  // for each pattern
-  reach: List<Window>,         // for each level, those that are within its allowed jump
+  reach: List<Window>,         // for each sender, the levels within its allowed jump
 
   // Adds up, over the pairs of codewords that are one flip apart, how many levels too far each
   // flip goes. The layout has an acceptable decode table exactly when this is 0.
@@ -31,16 +31,17 @@ pub type Layout {
 pub fn Layout.new(link: Link, take codewords: List<Pattern>) -> Layout {
   require codewords.size == link.levels.size
 
-  var owners = List<u8?>.filled(link.pattern_count(), none)
+  var senders = List.filled(link.pattern_count(), u16(codewords.size))
   for level, word in codewords {
-    if owners[word] is not none { panic("two levels were given the same codeword") }
-    owners[word] = u8(level)
+    if senders[word] < codewords.size { panic("two levels were given the same codeword") }
+    senders[word] = u16(level)
   }
 
-  reach = List.filled_by(codewords.size, level => reach_of(link, level))
+  var reach = List.filled_by(codewords.size, level => reach_of(link, level))
+  reach.push(Window { start: 0, end: u16(codewords.size) })
   alone = Neighbors { levels: [nobody.level; 16], ceilings: [nobody.ceiling; 16] }
   neighbors = List.filled(link.pattern_count(), alone)
-  var layout = Layout { bits: link.bits(), codewords, owners, neighbors, reach, strain: 0 }
+  var layout = Layout { bits: link.bits(), codewords, senders, neighbors, reach, strain: 0 }
   for level, word in codewords {
     layout.place(Occupant { level: u8(level), ceiling: u8(layout.reach[level].end - 1) }, word)
   }
@@ -62,13 +63,18 @@ fn reach_of(link: Link, level: LevelId) -> Window {
   Window { start: u16(start), end: u16(end) }
 }
 
-pub fn Layout.owner(self, pattern: Pattern) -> LevelId? { LevelId(try @owners[pattern]) }
+// Returns the level whose codeword this is, or the number of levels for a spare pattern.
+pub fn Layout.sender(self, pattern: Pattern) -> Int { @senders[pattern] }
+
+pub fn Layout.owner(self, pattern: Pattern) -> LevelId? {
+  if @sender(pattern) < @codewords.size { LevelId(@sender(pattern)) } else { none }
+}
 
 // Returns the levels that a spare pattern may decode to.
 pub fn Layout.window(self, pattern: Pattern) -> Window {
   var start = u16(0), end = u16(@codewords.size)
   for bit in 0..@bits {
-    sent = @owner(pattern ^ (1 << bit)) else continue
+    sent = @sender(pattern ^ (1 << bit))
     start = max(start, @reach[sent].start)
     end = min(end, @reach[sent].end)
   }
@@ -130,5 +136,5 @@ pub fn Layout.apply(edit self, swap: Swap) {
   @place(displaced, source)
   if @owner(swap.target) is some(other) { @codewords[other] = source }
   @codewords[swap.level] = swap.target
-  @owners.swap(source, swap.target)
+  @senders.swap(source, swap.target)
 }

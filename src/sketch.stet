@@ -7,6 +7,7 @@
 part bounds, moves
 
 import math
+import ./arrivals { Arrivals }
 import ./damage
 import ./layout { Layout, Swap }
 import ./link { Pattern, max_levels }
@@ -21,12 +22,12 @@ pub type Sketch {
   pub readonly layout: Layout,
   pub readonly harm: F64 = 0.0,
   pub readonly swaps: Int = 0,  // the number that it has made
-  pub readonly work: Int = 0,  // the number of rows that it has added
-  rows: List<Row>,  // each pattern's risks, in its view
-  spots: List<Spot>,  // for each pattern
-  vetoes: List<Vetoes>,  // for each pattern
-  least: List<F64>,  // the risk of each pattern's best action
-  arrivals: List<F64>,  // for each level, the chance that it turns into the pattern being settled
+  pub readonly work: Int = 0,   // the number of rows that it has added
+  rows: List<Row>,              // each pattern's risks, in its view
+  spots: List<Spot>,            // for each pattern
+  vetoes: List<Vetoes>,         // for each pattern
+  least: List<F64>,             // the risk of each pattern's best action
+  arrivals: Arrivals,
   shifts: [Row; max_levels] = [rows.zeros; max_levels],  // a swap's factors, for each view
   unsettled: List<Pattern> = [],
   savings: List<Saving>,  // for each level
@@ -78,13 +79,13 @@ pub fn Sketch.new(views: Views, take layout: Layout) -> Sketch {
   patterns = views.chances.size
   var sketch = Sketch {
     views,
+    arrivals: Arrivals.new(views.nibbles, layout.codewords),
     layout,
     rows: List.filled(patterns, rows.zeros),
     spots: List.filled(patterns, Spot { view: 0, barred: 0 }),
     vetoes: List.filled(patterns, spare_bias),
     least: List.filled(patterns, 0.0),
     savings: List.filled(views.shares.size, Saving { swaps: -1, groups: 0, so_far: 0.0 }),
-    arrivals: List.filled(views.shares.size, 0.0),
   }
 
   for pattern in 0..patterns { sketch.settle(pattern) }
@@ -92,10 +93,12 @@ pub fn Sketch.new(views: Views, take layout: Layout) -> Sketch {
   sketch
 }
 
-pub fn Sketch.apply(edit self, swap: Swap) {
+pub simd fn Sketch.apply(edit self, swap: Swap) {
   source = @layout.codewords[swap.level]
-  other = @layout.owner(swap.target) else @views.nobody()
+  other = @layout.sender(swap.target)
   @layout.apply(swap)
+  @arrivals.set_codeword(swap.level, swap.target)
+  if other != @views.nobody() { @arrivals.set_codeword(other, source) }
   @replace_owner(source, swap.level, other)
   @replace_owner(swap.target, other, swap.level)
 
@@ -185,9 +188,7 @@ inline fn chances_from(chances: [F64], word: Pattern, first: Int) -> Row {
 }
 
 // Works out a pattern afresh, in a view that settles it if one can be found.
-fn Sketch.settle(edit self, pattern: Pattern) {
-  for sent, word in @layout.codewords { @arrivals[sent] = @views.chances[word ^ pattern] }
-
+simd fn Sketch.settle(edit self, pattern: Pattern) {
   // A view that's further along has a lower lighter lane and a higher firmer one, so an outer lane
   // that's too low rules out all the views to one side.
   var view = @views.centered_on(@likely_level(pattern)), low = 0, high = @views.count - 1, step = 1
@@ -206,9 +207,9 @@ fn Sketch.settle(edit self, pattern: Pattern) {
 }
 
 // Guesses a pattern's best level, as the average of the levels that turn into it.
-fn Sketch.likely_level(self, pattern: Pattern) -> Int {
+inline fn Sketch.likely_level(self, pattern: Pattern) -> Int {
   if @layout.owner(pattern) is some(level) { return level }
-  mean = math.dot(@arrivals, @views.moments) / math.dot(@arrivals, @views.shares)
+  mean = @views.mean_level(@arrivals, pattern)
 
   // If no level is allowed, a view between the neighbors has both its outer lanes barred.
   window = @layout.window(pattern)
@@ -217,22 +218,22 @@ fn Sketch.likely_level(self, pattern: Pattern) -> Int {
 }
 
 // Gives a pattern this view, and returns the risks of the lanes that it's allowed.
-fn Sketch.look(edit self, pattern: Pattern, view: Int) -> Row {
+inline fn Sketch.look(edit self, pattern: Pattern, view: Int) -> Row {
   @spots[pattern].view = u8(view)
   @set_vetoes(pattern, @count_vetoes(pattern, view))
   @rows[pattern] = @fresh_row(pattern, view)
   without(@spots[pattern].barred, @rows[pattern])
 }
 
-fn Sketch.fresh_row(edit self, pattern: Pattern, view: Int) -> Row {
-  @work += @arrivals.size
-  @views.risks(pattern, view, @layout.codewords)
+inline fn Sketch.fresh_row(edit self, pattern: Pattern, view: Int) -> Row {
+  @work += @layout.codewords.size
+  @views.risks(view, @arrivals, pattern)
 }
 
-fn Sketch.count_vetoes(self, pattern: Pattern, view: Int) -> Vetoes {
-  var vetoes = @bias(@layout.owner(pattern) else @views.nobody(), view)
+inline fn Sketch.count_vetoes(self, pattern: Pattern, view: Int) -> Vetoes {
+  var vetoes = @bias(@layout.sender(pattern), view)
   for bit in 0..@layout.bits {
-    neighbor = @layout.owner(pattern ^ (1 << bit)) else @views.nobody()
+    neighbor = @layout.sender(pattern ^ (1 << bit))
     vetoes += one_veto_each[@views.too_far_for(neighbor, view)]
   }
 
@@ -240,7 +241,7 @@ fn Sketch.count_vetoes(self, pattern: Pattern, view: Int) -> Vetoes {
 }
 
 // For a pattern that no one view settles, walks outward until neither outer lane could be least.
-fn Sketch.least_in_any_view(edit self, pattern: Pattern) -> F64 {
+simd fn Sketch.least_in_any_view(edit self, pattern: Pattern) -> F64 {
   var least = @least[pattern]
   for (lane, step) in [(lighter_lane, -span), (firmer_lane, span)] {
     var view = Int(@spots[pattern].view), row = without(@spots[pattern].barred, @rows[pattern])
@@ -254,7 +255,7 @@ fn Sketch.least_in_any_view(edit self, pattern: Pattern) -> F64 {
   least
 }
 
-fn inner_least(row: Row) -> F64 {
+inline fn inner_least(row: Row) -> F64 {
   var least = row[hold_lane]
   for lane in 0..span { least = lesser(least, row[lane]) }
   least

@@ -5,6 +5,7 @@
 // any of those levels would, so an outer lane's risk is never above that of a level that it stands
 // for.
 import math
+import ./arrivals { Arrivals, NibbleChances }
 import ./damage
 import ./link { Level, LevelId, Link, Pattern }
 import ./rows { Row, greater, lesser }
@@ -26,14 +27,15 @@ pub type Views {
   // An undamaged codeword does no harm, so as in scorer.stet, that chance is left as 0.
   pub readonly chances: List<F64>,
   pub readonly rival_chances: List<F64>,  // the same, but 1 for a single flip or none
+  pub readonly nibbles: NibbleChances,
   pub readonly any_damage: List<damage.Group>,
   pub readonly far_damage: List<damage.Group>,  // of two flips or more
 
   // These have an entry for each level.
   pub readonly shares: List<F64>,
-  pub readonly moments: List<F64>,  // its share times its number
-  heaviest: List<F64>,              // its largest weight
-  spreads: List<[F64; nearby]>,     // with itself and the next few
+  share_rows: List<Row>,         // the same, eight to a row
+  heaviest: List<F64>,           // its largest weight
+  spreads: List<[F64; nearby]>,  // with itself and the next few
 
   // Both have an entry for each view of each sender, and then zeros for a spare pattern.
   weights: List<Row>,
@@ -43,7 +45,7 @@ pub type Views {
 pub fn Views.new(link: Link) -> Views {
   count = max(link.levels.size - span, 0) + 1
   shares = link.shares()
-  size = shares.size * count + 256
+  size = shares.size.round_up(8) * count + 256
   var weights = List.filled(size, rows.zeros), too_far = List.filled(size, Lanes(0))
   for sent, share in shares {
     fill_weights(edit weights[sent * count..][..count], link, sent, share)
@@ -62,7 +64,11 @@ pub fn Views.new(link: Link) -> Views {
     any_damage: damage.likeliest_first(chances, 1),
     far_damage: damage.likeliest_first(chances, 2),
     chances,
-    moments: List.filled_by(shares.size, sent => shares[sent] * F64(sent)),
+    nibbles: arrivals.nibble_chances(link),
+    share_rows: List.filled_by(
+      shares.size.ceil_div(8),
+      at => rows.of(k => shares.get(8 * at + k) else 0.0),
+    ),
     heaviest: List.filled_by(shares.size, sent => shares[sent] * highest_cost(link.levels[sent])),
     spreads: List.filled_by(shares.size, sent => spreads_from(link.levels[sent..], shares[sent..])),
     shares,
@@ -158,26 +164,31 @@ pub inline fn Views.spread(self, level: Int, other: Int) -> F64 {
 }
 
 // Works out each lane's risk at a pattern afresh.
-pub simd fn Views.risks(self, pattern: Int, view: Int, codewords: [Pattern]) -> Row {
+pub inline fn Views.risks(self, view: Int, senders: Arrivals, pattern: Pattern) -> Row {
   // With four sums, no addition has to wait for the one before.
-  var sums = [rows.zeros; 4]
-  whole = codewords.size - codewords.size % 4
-  for first in 0..whole by 4 {
-    for at in 0..4 {
-      sums[at] = rows.add_scaled(
-        sums[at],
-        @chances[codewords[first + at] ^ pattern],
-        @weights[(first + at) * @count + view],
-      )
+  var sums = [rows.zeros; 4], at = view
+  senders.each_row(pattern, (_, chances) => {
+    for k in 0..8 {
+      sums[k % 4] = rows.add_scaled(sums[k % 4], chances[k], @weights[at])
+      at += @count
     }
-  }
+  })
 
-  var sum = rows.add(rows.add(sums[0], sums[1]), rows.add(sums[2], sums[3]))
-  for sent in whole..codewords.size {
-    sum = rows.add_scaled(sum, @chances[codewords[sent] ^ pattern], @weights[sent * @count + view])
-  }
+  rows.add(rows.add(sums[0], sums[1]), rows.add(sums[2], sums[3]))
+}
 
-  sum
+// Returns the average of the levels that turn into a pattern, or NaN if none does.
+pub inline fn Views.mean_level(self, senders: Arrivals, pattern: Pattern) -> F64 {
+  var levels = rows.of(k => F64(k)), total = rows.zeros, moment = rows.zeros
+  senders.each_row(pattern, (at, chances) => {
+    shares = @share_rows[at]
+    sent = rows.of(k => shares[k] * chances[k])
+    total = rows.add(total, sent)
+    moment = rows.of(k => sent[k].mul_add(levels[k], moment[k]))
+    levels = rows.add(levels, [8.0; 8])
+  })
+
+  rows.total(moment) / rows.total(total)
 }
 
 // Estimates the root of the sum of squares of every pattern's highest risk, which sets the scale of
