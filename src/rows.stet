@@ -19,6 +19,11 @@ pub inline fn of(lane: fn(Int) -> F64) -> Row {
   row
 }
 
+// The last row is filled out with zeros.
+pub fn pack(numbers: [F64]) -> List<Row> {
+  List.filled_by(numbers.size.ceil_div(8), at => of(k => numbers.get(8 * at + k) else 0.0))
+}
+
 pub inline fn add(a: Row, b: Row) -> Row { of(k => a[k] + b[k]) }
 pub inline fn subtract(a: Row, b: Row) -> Row { of(k => a[k] - b[k]) }
 pub inline fn lesser_lanes(a: Row, b: Row) -> Row { of(k => lesser(a[k], b[k])) }

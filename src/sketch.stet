@@ -10,7 +10,7 @@ import math
 import ./arrivals { Arrivals }
 import ./damage
 import ./layout { Layout, Swap }
-import ./link { Pattern, max_levels }
+import ./link { Pattern, max_bits, max_levels }
 import ./rows { Row, greater, lesser }
 import ./views { Lanes, Views, firmer_lane, hold_lane, lighter_lane, span }
 
@@ -28,8 +28,8 @@ pub type Sketch {
   vetoes: List<Vetoes>,         // for each pattern
   least: List<F64>,             // the risk of each pattern's best action
   arrivals: Arrivals,
-  shifts: [Row; max_levels] = [rows.zeros; max_levels],  // a swap's factors, for each view
-  unsettled: List<Pattern> = [],
+  shifts: List<Row> = List.filled(max_levels, rows.zeros),  // a swap's factors, for each view
+  unsettled: [u8; 1 << (max_bits - 3)] = [0; 1 << (max_bits - 3)],  // a bit for each pattern
   savings: List<Saving>,  // for each level
 } where spots.size == rows.size, vetoes.size == rows.size, least.size == rows.size
 
@@ -51,7 +51,6 @@ inline fn barred_by(vetoes: Vetoes) -> Lanes {
 }
 
 const one_veto_each: [Vetoes; 256] = veto_table()
-const infinity_in_each: [Row; 256] = infinity_table()
 
 fn veto_table() -> [Vetoes; 256] {
   var entries = [u64(0); 256]
@@ -62,16 +61,9 @@ fn veto_table() -> [Vetoes; 256] {
   entries
 }
 
-fn infinity_table() -> [Row; 256] {
-  var entries = [rows.zeros; 256]
-  for lanes in 0..256 {
-    entries[lanes] = rows.of(k => if (lanes >> k) & 1 == 1 { F64.infinity() } else { 0.0 })
-  }
-
-  entries
+inline fn without(barred: Lanes, row: Row) -> Row {
+  rows.of(k => if (barred >> k) & 1 != 0 { F64.infinity() } else { row[k] })
 }
-
-inline fn without(barred: Lanes, row: Row) -> Row { rows.add(row, infinity_in_each[barred]) }
 
 pub fn Sketch.new(views: Views, take layout: Layout) -> Sketch {
   require layout.bits >= min_bits
@@ -104,11 +96,29 @@ pub simd fn Sketch.apply(edit self, swap: Swap) {
 
   arriving = @views.weights_of(swap.level)
   leaving = @views.weights_of(other)
-  @shift_rows(source, swap.target, arriving, leaving)
+  for view in 0..@views.count { @shifts[view] = rows.subtract(arriving[view], leaving[view]) }
+  @harm = shift_rows(
+    edit @rows,
+    edit @least,
+    edit @unsettled,
+    @spots,
+    @shifts,
+    @views.chance_rows,
+    source,
+    swap.target,
+  )
   @work += @rows.size
   @swaps += 1
-  while @unsettled.pop() is some(pattern) { @settle(pattern) }
-  @harm = math.sum(@least)
+
+  for first in 0..@rows.size by 64 {
+    var unsettled = @unsettled.load_le64(first / 8)
+    while unsettled != 0 {
+      pattern = first + unsettled.trailing_zeros()
+      unsettled &= unsettled - 1
+      @settle(pattern)
+      @harm += @least[pattern]
+    }
+  }
 }
 
 inline fn Sketch.bias(self, owner: Int, view: Int) -> Vetoes {
@@ -137,51 +147,51 @@ fn Sketch.replace_owner(edit self, word: Pattern, before: Int, after: Int) {
   }
 }
 
-// Adds a swap's rank-one change to every row, and notes the patterns that it unsettles.
-simd fn Sketch.shift_rows(
-  edit self,
+// Adds a swap's rank-one change to every row, and marks the patterns that it unsettles. Returns the
+// harm of the rest.
+simd fn shift_rows(
+  edit risks: [Row],
+  edit least: [F64],
+  edit unsettled: [u8],
+  spots: [Spot],
+  shifts: [Row],
+  chances: [Row],
   source: Pattern,
   target: Pattern,
-  arriving: [Row],
-  leaving: [Row],
-) {
-  for view, weights in arriving[..@views.count] {
-    @shifts[view] = rows.subtract(weights, leaving[view])
-  }
+) -> F64 {
+  require risks.size == 8 * chances.size, least.size == risks.size, spots.size == risks.size
+  require unsettled.size >= chances.size, shifts.size == max_levels
 
-  chances = @views.chances[..]
-  for first in 0..chances.size by 8 {
+  var harm = rows.zeros
+  for block in 0..chances.size {
     scales =
-      rows.subtract(chances_from(chances, target, first), chances_from(chances, source, first))
-    edit block = @rows[first..][..8]
-    spots = @spots[first..][..8]
+      rows.subtract(chances_from(chances, target, block), chances_from(chances, source, block))
     var allowed = [rows.zeros; 8]
     for at in 0..8 {
-      row = rows.add_scaled(block[at], scales[at], @shifts[spots[at].view])
-      block[at] = row
-      allowed[at] = without(spots[at].barred, row)
+      spot = spots[8 * block + at]
+      row = rows.add_scaled(risks[8 * block + at], scales[at], shifts[spot.view])
+      risks[8 * block + at] = row
+      allowed[at] = without(spot.barred, row)
     }
 
     (inner, outer) = rows.least_of_each(allowed)
-    edit least = @least[first..][..8]
-    for k in 0..8 { least[k] = inner[k] }
+    for k in 0..8 { least[8 * block + k] = inner[k] }
+    harm = rows.of(k => if outer[k] < inner[k] { harm[k] } else { harm[k] + inner[k] })
 
-    var unsettled = u8(0)
+    var marks = u8(0)
     for k in 0..8 {
-      unsettled |= if outer[k] < inner[k] { u8(1) << k } else { 0 }
+      marks |= if outer[k] < inner[k] { u8(1) << k } else { 0 }
     }
 
-    while unsettled != 0 {
-      @unsettled.push(first + unsettled.trailing_zeros())
-      unsettled &= unsettled - 1
-    }
+    unsettled[block] = marks
   }
+
+  rows.total(harm)
 }
 
-// Returns the chances that `word` turns into each of the eight patterns from `first` on.
-inline fn chances_from(chances: [F64], word: Pattern, first: Int) -> Row {
-  block = chances[(word & ~7) ^ first..][..8]
-  unordered = rows.of(k => block[k])
+// Returns the chances that `word` turns into each of a block of eight patterns.
+inline fn chances_from(chances: [Row], word: Pattern, block: Int) -> Row {
+  unordered = copy chances[(word >> 3) ^ block]
   var order = [u64(0); 8]
   for k in 0..8 { order[k] = u64(k ^ word) }
   rows.of(k => unordered[Int(order[k] & 7)])

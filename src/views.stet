@@ -26,6 +26,7 @@ pub type Views {
 
   // An undamaged codeword does no harm, so as in scorer.stet, that chance is left as 0.
   pub readonly chances: List<F64>,
+  pub readonly chance_rows: List<Row>,    // the same, eight to a row
   pub readonly rival_chances: List<F64>,  // the same, but 1 for a single flip or none
   pub readonly nibbles: NibbleChances,
   pub readonly any_damage: List<damage.Group>,
@@ -61,14 +62,12 @@ pub fn Views.new(link: Link) -> Views {
     } else {
       chances[mask]
     }),
+    chance_rows: rows.pack(chances),
     any_damage: damage.likeliest_first(chances, 1),
     far_damage: damage.likeliest_first(chances, 2),
     chances,
     nibbles: arrivals.nibble_chances(link),
-    share_rows: List.filled_by(
-      shares.size.ceil_div(8),
-      at => rows.of(k => shares.get(8 * at + k) else 0.0),
-    ),
+    share_rows: rows.pack(shares),
     heaviest: List.filled_by(shares.size, sent => shares[sent] * highest_cost(link.levels[sent])),
     spreads: List.filled_by(shares.size, sent => spreads_from(link.levels[sent..], shares[sent..])),
     shares,
