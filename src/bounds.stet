@@ -63,7 +63,7 @@ simd fn Sketch.hidden_rise(self, trial: Trial, enough: F64) -> F64 {
   if lane >= span {
     scale = -@views.chances[apart]
     row = rows.add_scaled(@views.risks(view, @arrivals, trial.target), scale, shift)
-    rise += row[trial.level - view] - @shifted(trial, trial.target, scale)[lane]
+    rise += row[views.lane_of(view, trial.level)] - @shifted(trial, trial.target, scale)[lane]
   }
 
   for bit in reverse 0..@layout.bits {

@@ -12,7 +12,7 @@ import ./damage
 import ./layout { Layout, Swap }
 import ./link { Pattern, max_bits, max_levels }
 import ./rows { Row, greater, lesser }
-import ./views { Lanes, Views, firmer_lane, hold_lane, lighter_lane, span }
+import ./views { Lanes, Views, firmer_lane, hold_lane, lighter_lane, span, stride }
 
 // Patterns are rescored eight at a time.
 pub const min_bits = 3
@@ -253,7 +253,7 @@ inline fn Sketch.count_vetoes(self, pattern: Pattern, view: Int) -> Vetoes {
 // For a pattern that no one view settles, walks outward until neither outer lane could be least.
 simd fn Sketch.least_in_any_view(edit self, pattern: Pattern) -> F64 {
   var least = @least[pattern]
-  for (lane, step) in [(lighter_lane, -span), (firmer_lane, span)] {
+  for (lane, step) in [(lighter_lane, -span / stride), (firmer_lane, span / stride)] {
     var view = Int(@spots[pattern].view), row = without(@spots[pattern].barred, @rows[pattern])
     while row[lane] < least {
       view = (view + step).clamp(0, @views.count - 1)

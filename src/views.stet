@@ -1,6 +1,6 @@
 // Sums up all of a pattern's actions in one row, however many levels there are.
 //
-// View v has a lane for each of the levels v to v + 4, and one for holding. Its two outer lanes
+// View v has a lane for each of the levels 2v to 2v + 4, and one for holding. Its two outer lanes
 // stand for all the lighter levels and all the firmer ones. They charge each sender the least that
 // any of those levels would, so an outer lane's risk is never above that of a level that it stands
 // for.
@@ -11,6 +11,7 @@ import ./link { Level, LevelId, Link, Pattern }
 import ./rows { Row, greater, lesser }
 
 pub const span = 5
+pub const stride = 2
 pub const hold_lane = 5
 pub const lighter_lane = 6
 pub const firmer_lane = 7
@@ -44,7 +45,7 @@ pub type Views {
 }
 
 pub fn Views.new(link: Link) -> Views {
-  count = max(link.levels.size - span, 0) + 1
+  count = max(link.levels.size - span, 0).ceil_div(stride) + 1
   shares = link.shares()
   size = shares.size.round_up(8) * count + 256
   var weights = List.filled(size, rows.zeros), too_far = List.filled(size, Lanes(0))
@@ -103,18 +104,18 @@ fn fill_weights(edit weights: [Row], link: Link, sent: LevelId, share: F64) {
   // A lane that stands for no level repeats the hold, so it never wins.
   weights.fill([share * link.levels[sent].hold_cost; 8])
   for view, edit row in weights {
-    for lane in 0..min(span, costs.size) { row[lane] = share * costs[view + lane] }
+    for lane, cost in costs[stride * view..].first_items(span) { row[lane] = share * cost }
   }
 
   var least = F64.infinity()
   for view in 1..weights.size {
-    least = lesser(least, costs[view - 1])
+    for cost in costs[..stride * view].last_items(stride) { least = lesser(least, cost) }
     weights[view][lighter_lane] = share * least
   }
 
   least = F64.infinity()
   for view in reverse 0..weights.size - 1 {
-    least = lesser(least, costs[view + span])
+    for cost in costs[stride * view + span..].first_items(stride) { least = lesser(least, cost) }
     weights[view][firmer_lane] = share * least
   }
 }
@@ -123,7 +124,7 @@ fn fill_too_far(edit too_far: [Lanes], link: Link, sent: LevelId) {
   for view, edit lanes in too_far {
     // Of an outer lane's levels, only the one that's nearest the sender needs to be tried.
     var allowed = Lanes(1 << hold_lane | 1 << lane_of(view, sent))
-    for felt in max(view - 1, 0)..min(view + span + 1, link.levels.size) {
+    for felt in max(stride * view - 1, 0)..min(stride * view + span + 1, link.levels.size) {
       if link.allows(sent, felt) { allowed |= Lanes(1 << lane_of(view, felt)) }
     }
 
@@ -132,16 +133,11 @@ fn fill_too_far(edit too_far: [Lanes], link: Link, sent: LevelId) {
 }
 
 pub fn lane_of(view: Int, level: Int) -> Int {
-  if level < view {
-    lighter_lane
-  } else if level >= view + span {
-    firmer_lane
-  } else {
-    level - view
-  }
+  lane = level - stride * view
+  if lane < 0 { lighter_lane } else if lane >= span { firmer_lane } else { lane }
 }
 
-pub fn Views.centered_on(self, level: Int) -> Int { (level - span / 2).clamp(0, @count - 1) }
+pub fn Views.centered_on(self, level: Int) -> Int { ((level - 1) / stride).clamp(0, @count - 1) }
 
 // Stands for the sender at a spare pattern, which has no weight and no allowed jump.
 pub fn Views.nobody(self) -> Int { @shares.size }
