@@ -40,7 +40,7 @@ pub simd fn Sketch.least_rise(self, swap: Swap, enough: F64) -> F64 {
     unseen = spread * group.chance_from_here
     if rise - unseen > enough { return rise - unseen }
     if rise + hope * unseen < enough {
-      if not has_looked { rise += @hidden_rise(trial, enough - rise + unseen) }
+      if not has_looked { rise += @hidden_rise(trial, enough - rise - hope * unseen) }
       has_looked = true
       if rise - unseen > enough or rise + hope * unseen < enough { return rise - unseen }
     }
@@ -52,9 +52,9 @@ pub simd fn Sketch.least_rise(self, swap: Swap, enough: F64) -> F64 {
 }
 
 // An outer lane hides most of the harm of a level that arrives from far outside the view. Returns
-// how much more shows at the target and beside it in a view of that level, stopping once it's
-// `enough`.
-simd fn Sketch.hidden_rise(self, trial: Trial, enough: F64) -> F64 {
+// how much more shows at the target and beside it in a view of that level. That takes fresh rows,
+// so it stops if they can't add up to what's needed.
+simd fn Sketch.hidden_rise(self, trial: Trial, needed: F64) -> F64 {
   view = @views.centered_on(trial.level)
   shift = rows.subtract(trial.arriving[view], trial.leaving[view])
   apart = trial.source ^ trial.target
@@ -63,25 +63,34 @@ simd fn Sketch.hidden_rise(self, trial: Trial, enough: F64) -> F64 {
   if lane >= span {
     scale = -@views.chances[apart]
     row = rows.add_scaled(@views.risks(view, @arrivals, trial.target), scale, shift)
-    rise += row[views.lane_of(view, trial.level)] - @shifted(trial, trial.target, scale)[lane]
+    rise = row[views.lane_of(view, trial.level)] - @shifted(trial, trial.target, scale)[lane]
   }
 
-  for bit in reverse 0..@layout.bits {
-    if rise > enough { break }
+  // A pattern can't hide more than the gap between its least lane and its least inner one.
+  var seen = [0.0; max_bits], gaps = [0.0; max_bits], hidden = 0.0, hiding = u64(0)
+  for bit in 0..@layout.bits {
     flip = 1 << bit
-    if u64(flip ^ apart).count_ones() < 2 { continue }
     pattern = trial.target ^ flip
+    barred = barred_by(@vetoes_after(pattern, trial.other, trial.level))
+    row = @shifted(trial, pattern, @views.chances[flip] - @views.chances[flip ^ apart])
+    least = rows.least_of_two(without(barred, row), without(barred | outer_lanes, row))
+    seen[bit] = least[0]
+    gaps[bit] = if u64(flip ^ apart).count_ones() < 2 { 0.0 } else { least[1] - least[0] }
+    hidden += gaps[bit]
+    hiding |= u64(Int(gaps[bit] > 0.0)) << bit
+  }
+
+  while hiding != 0 and rise + hidden > needed {
+    bit = masks.first_set_bit(hiding)
+    hiding = masks.clear_first_set_bit(hiding)
+    flip = 1 << bit
     scale = @views.chances[flip] - @views.chances[flip ^ apart]
-    seen = without(
-      barred_by(@vetoes_after(pattern, trial.other, trial.level)),
-      @shifted(trial, pattern, scale),
-    )
-    if rows.least(seen) == inner_least(seen) { continue }
-    row = rows.add_scaled(@views.risks(view, @arrivals, pattern), scale, shift)
+    row = rows.add_scaled(@views.risks(view, @arrivals, trial.target ^ flip), scale, shift)
     rise += greater(
-      rows.least(without(@views.too_far_for(trial.level, view), row)) - rows.least(seen),
+      rows.least(without(@views.too_far_for(trial.level, view), row)) - seen[bit],
       0.0,
     )
+    hidden -= gaps[bit]
   }
 
   rise

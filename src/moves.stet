@@ -46,14 +46,19 @@ pub simd fn Sketch.least_rise_of_move(edit self, swap: Swap, enough: F64) -> F64
     }
 
     if rise > enough or costed == groups.size { break }
-    if cost - saving.so_far + hope * heaviest * groups[costed].chance_from_here <= enough { break }
+    if cost - saving.so_far + hope_for_move * heaviest * groups[costed].chance_from_here <= enough {
+      break
+    }
   }
 
   @savings[swap.level] = saving
   rise
 }
 
-const saved_per_costed = 2
+// These only share out the work: how many groups to look at around the source for each around the
+// target, and how much of what the target's unseen patterns could add is worth waiting for.
+const saved_per_costed = 4
+const hope_for_move = 0.03
 
 inline fn Sketch.saving_nearby(self, level: Int, weights: [Row]) -> F64 {
   source = @layout.codewords[level]

@@ -6,13 +6,14 @@
 // and only those are worked out afresh, in another view.
 part bounds, moves
 
+import masks
 import math
 import ./arrivals { Arrivals }
 import ./damage
 import ./layout { Layout, Swap }
 import ./link { Pattern, max_bits, max_levels }
 import ./rows { Row, greater, lesser }
-import ./views { Lanes, Views, firmer_lane, hold_lane, lighter_lane, span, stride }
+import ./views { Lanes, Views, firmer_lane, hold_lane, lighter_lane, outer_lanes, span, stride }
 
 // Patterns are rescored eight at a time.
 pub const min_bits = 3
@@ -113,8 +114,8 @@ pub simd fn Sketch.apply(edit self, swap: Swap) {
   for first in 0..@rows.size by 64 {
     var unsettled = @unsettled.load_le64(first / 8)
     while unsettled != 0 {
-      pattern = first + unsettled.trailing_zeros()
-      unsettled &= unsettled - 1
+      pattern = first + masks.first_set_bit(unsettled)
+      unsettled = masks.clear_first_set_bit(unsettled)
       @settle(pattern)
       @harm += @least[pattern]
     }
@@ -265,8 +266,4 @@ simd fn Sketch.least_in_any_view(edit self, pattern: Pattern) -> F64 {
   least
 }
 
-inline fn inner_least(row: Row) -> F64 {
-  var least = row[hold_lane]
-  for lane in 0..span { least = lesser(least, row[lane]) }
-  least
-}
+inline fn inner_least(row: Row) -> F64 { rows.least(without(outer_lanes, row)) }

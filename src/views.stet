@@ -19,6 +19,8 @@ pub const firmer_lane = 7
 // A bit for each lane.
 pub type Lanes = u8
 
+pub const outer_lanes: Lanes = 1 << lighter_lane | 1 << firmer_lane
+
 // Nearly all swaps of two codewords are between levels that are fewer than this many apart.
 const nearby = 8
 
