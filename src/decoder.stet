@@ -1,53 +1,72 @@
 // Builds the least harmful decode table for a given set of codewords.
 //
 // Expected harm is a sum over the received patterns, so each pattern can be decided by itself.
-import ./link { Link, Pattern, max_levels }
+import ./layout { Layout }
+import ./link { Amount, Link, Pattern, max_levels }
 import ./tables { Action, Tables }
 
-// The tables are acceptable unless two codewords are equal, or are one flip and too big a jump
-// apart.
-pub fn complete(link: Link, codewords: [Pattern]) -> Tables {
+// Levels are ruled out, or have their harms added up, a band at a time.
+const band_size = 16
+const max_bands = max_levels / band_size
+
+// The tables are acceptable unless two codewords are one flip and too big a jump apart.
+pub simd fn complete(link: Link, codewords: [Pattern]) -> Tables {
   require codewords.size == link.levels.size
 
   shares = link.shares()
   chances = link.damage_chances()
-  decode = List.filled_by(link.pattern_count(), received => {
-    if codewords.find(received) is some(owner) { return Action.feel(owner) }
+  places = Layout.new(link, codewords)
+  least_costs = link.levels.map(level => least_in_each_band(level.costs))
+  var arrivals = List.filled(codewords.size, 0.0), harms = List.filled(codewords.size, 0.0)
+  var allowed = List.filled(codewords.size, false), decode = List<Action>()
+  for received in 0..link.pattern_count() {
+    if places.owner(received) is some(owner) {
+      decode.push(:feel(owner))
+      continue
+    }
 
-    arrivals =
-      List.filled_by(codewords.size, sent => shares[sent] * chances[codewords[sent] ^ received])
-    allowed = allowed_levels(link, codewords, received)
-    choose(harms_of_feeling(link, arrivals), harm_of_holding(link, arrivals), allowed)
-  })
+    // An arrival is the chance that a level is sent and that this pattern is what arrives.
+    var hold_harm = 0.0, floors = [0.0; max_bands]
+    for sent, edit arrival in arrivals {
+      arrival = shares[sent] * chances[codewords[sent] ^ received]
+      hold_harm += arrival * link.levels[sent].hold_cost
+      for band in 0..max_bands { floors[band] += arrival * least_costs[sent][band] }
+    }
+
+    // A floor is added up in the same order as its band's harms, so rounding can't lift it above
+    // them.
+    allowed.fill(false)
+    window = places.window(received)
+    for band in Int(window.start) / band_size..Int(window.end).ceil_div(band_size) {
+      start = max(band * band_size, window.start)
+      end = min((band + 1) * band_size, window.end)
+      if start >= end or floors[band] >= hold_harm { continue }
+      allowed[start..end].fill(true)
+      add_up_harms(edit harms[start..end], link, arrivals, start)
+    }
+
+    decode.push(choose(harms, hold_harm, allowed))
+  }
 
   Tables { encode: copy codewords, decode }
 }
 
-// `arrivals` has, for each level, the chance that it's sent and that this pattern is what arrives.
-simd fn harms_of_feeling(link: Link, arrivals: [F64]) -> List<F64> {
-  var harms = List.filled(link.levels.size, 0.0)
+fn least_in_each_band(costs: [Amount]) -> [F64; max_bands] {
+  var least = [0.0; max_bands]
+  for band, part in costs.chunks(band_size) {
+    least[band] = part.min() else panic("no chunk is empty")
+  }
+
+  least
+}
+
+// Works out the harm of feeling each of the levels from `first` on.
+simd fn add_up_harms(edit harms: [F64], link: Link, arrivals: [F64], first: Int) {
+  harms.fill(0.0)
   for sent, level in link.levels {
     arrival = arrivals[sent]
-    for felt, cost in level.costs { harms[felt] += arrival * cost }
+    for at, cost in level.costs[first..][..harms.size] { harms[at] += arrival * cost }
   }
-
-  harms
-}
-
-fn harm_of_holding(link: Link, arrivals: [F64]) -> F64 {
-  var harm = 0.0
-  for sent, level in link.levels { harm += arrivals[sent] * level.hold_cost }
-  harm
-}
-
-// Says, for each level, whether it's within the allowed jump of every level that's one flip away.
-fn allowed_levels(link: Link, codewords: [Pattern], received: Pattern) -> List<Bool> {
-  var senders = List<Int>()
-  for bit in 0..link.bits() {
-    if codewords.find(received ^ (1 << bit)) is some(sent) { senders.push(sent) }
-  }
-
-  List.filled_by(link.levels.size, felt => senders.all(sent => link.allows(sent, felt)))
 }
 
 // A tie goes to holding, and then to the lighter level.

@@ -1,5 +1,5 @@
 import random
-import ./samples { any_codewords, any_link, even_link }
+import ./samples { any_codewords, any_link, either_link, even_link }
 
 test "a repetition code is decoded by majority, unless holding is cheaper" {
   // One flip is 9 times as likely as two, so a correction is wrong a tenth of the time.
@@ -50,4 +50,57 @@ test "no other acceptable action for any pattern does less harm" (seed: u32) {
       if other.is_acceptable(link) { expect other.harm(link) >= chosen.harm(link) * (1.0 - 1e-12) }
     }
   }
+}
+
+// The decoder as it was before it was tuned, which adds up the harm of every level.
+fn plain_complete(link: Link, codewords: [Pattern]) -> Tables {
+  require codewords.size == link.levels.size
+
+  shares = link.shares()
+  chances = link.damage_chances()
+  decode = List.filled_by(link.pattern_count(), received => {
+    if codewords.find(received) is some(owner) { return Action.feel(owner) }
+
+    arrivals =
+      List.filled_by(codewords.size, sent => shares[sent] * chances[codewords[sent] ^ received])
+    allowed = allowed_levels(link, codewords, received)
+    choose(harms_of_feeling(link, arrivals), harm_of_holding(link, arrivals), allowed)
+  })
+
+  Tables { encode: copy codewords, decode }
+}
+
+// `arrivals` has, for each level, the chance that it's sent and that this pattern is what arrives.
+fn harms_of_feeling(link: Link, arrivals: [F64]) -> List<F64> {
+  var harms = List.filled(link.levels.size, 0.0)
+  for sent, level in link.levels {
+    arrival = arrivals[sent]
+    for felt, cost in level.costs { harms[felt] += arrival * cost }
+  }
+
+  harms
+}
+
+fn harm_of_holding(link: Link, arrivals: [F64]) -> F64 {
+  var harm = 0.0
+  for sent, level in link.levels { harm += arrivals[sent] * level.hold_cost }
+  harm
+}
+
+// Says, for each level, whether it's within the allowed jump of every level that's one flip away.
+fn allowed_levels(link: Link, codewords: [Pattern], received: Pattern) -> List<Bool> {
+  var senders = List<Int>()
+  for bit in 0..link.bits() {
+    if codewords.find(received ^ (1 << bit)) is some(sent) { senders.push(sent) }
+  }
+
+  List.filled_by(link.levels.size, felt => senders.all(sent => link.allows(sent, felt)))
+}
+
+test "ruling out bands of levels changes no action" (seed: u32) {
+  var rng = random.new(seed)
+  bits = rng.between(1, 6)
+  link = either_link(edit rng, bits)
+  codewords = any_codewords(edit rng, link)
+  expect complete(link, codewords) == plain_complete(link, codewords)
 }
