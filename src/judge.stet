@@ -35,6 +35,7 @@ pub Scorer is Judge {
 
 // For each pattern, the Scorer spends about as long on a try as a sketch does on this many rows.
 const rows_per_try = 4
+const tries_per_swap = 8  // in a typical round
 
 pub type QuickJudge {
   sketch: Sketch,
@@ -52,7 +53,10 @@ pub fn QuickJudge.new(views: Views, take layout: Layout) -> QuickJudge {
   noise = F64.epsilon() * views.typical_risks()
   if not (noise > 1e-250) { fail GaveUp.unsuited }
 
-  var judge = QuickJudge { sketch: Sketch.new(views, layout), noise, doubt: 0.0 }
+  // Patterns that are hard to settle now would be so again after each swap that's made.
+  patience = (tries_per_swap * rows_per_try) << layout.bits
+  start = Sketch.new(views, layout, patience) else fail GaveUp.unsuited
+  var judge = QuickJudge { sketch: start, noise, doubt: 0.0 }
   judge.widen_margin()
   judge
 }

@@ -1,5 +1,6 @@
 import random
-import ./samples { any_codewords, either_link, even_link }
+import ./link { Link, Rate }
+import ./samples { any_codewords, either_link, even_link, odd_link }
 
 test "a quick judge decides as the Scorer does, and stays well inside its margin" (seed: u32) {
   var rng = random.new(seed)
@@ -31,4 +32,16 @@ test "it gives up on a link that's tiny, or never goes wrong" {
   link = even_link(2, each(List.filled(2, 0.1), List.filled(3, 0.0), List.filled(3, 1e-300)), 10)
   all_views = Views.new(link)
   expect QuickJudge.new(all_views, Layout.new(link, [0, 1])) fails :unsuited
+}
+
+test "it gives up on many levels whose costs follow no pattern" {
+  var rng = random.new(1)
+  link = Link {
+    ..odd_link(edit rng, 6, 30),
+    allowed_jump: 1000,
+    bit_error_rates: List.filled(6, Rate(0.1)),
+  }
+
+  all_views = Views.new(link)
+  expect QuickJudge.new(all_views, Layout.new(link, any_codewords(edit rng, link))) fails :unsuited
 }

@@ -66,7 +66,8 @@ inline fn without(barred: Lanes, row: Row) -> Row {
   rows.of(k => if (barred >> k) & 1 != 0 { F64.infinity() } else { row[k] })
 }
 
-pub fn Sketch.new(views: Views, take layout: Layout) -> Sketch {
+// Returns none if the patterns that don't settle at first sight take more than `patience` rows.
+pub fn Sketch.new(views: Views, take layout: Layout, patience: Int = Int.max_value()) -> Sketch? {
   require layout.bits >= min_bits
 
   patterns = views.chances.size
@@ -81,7 +82,11 @@ pub fn Sketch.new(views: Views, take layout: Layout) -> Sketch {
     savings: List.filled(views.shares.size, Saving { swaps: -1, groups: 0, so_far: 0.0 }),
   }
 
-  for pattern in 0..patterns { sketch.settle(pattern) }
+  for pattern in 0..patterns {
+    sketch.settle(pattern)
+    if sketch.work - (pattern + 1) * views.shares.size > patience { return none }
+  }
+
   sketch.harm = math.sum(sketch.least)
   sketch
 }

@@ -16,7 +16,7 @@ test "after any swaps, the harm is that of scoring afresh" (seed: u32) {
   bits = rng.between(min_bits, 5)
   link = either_link(edit rng, bits)
   all_views = Views.new(link)
-  var sketch = Sketch.new(all_views, Layout.new(link, any_codewords(edit rng, link)))
+  var sketch = try Sketch.new(all_views, Layout.new(link, any_codewords(edit rng, link)))
   for _ in 0..12 {
     expect (sketch.harm - fresh_harm(link, sketch.layout)).abs() <= 1e-12
     sketch.apply(any_swap(edit rng, link))
@@ -28,7 +28,7 @@ test "a swap never adds less harm than its bound" (seed: u32) {
   bits = rng.between(min_bits, 5)
   link = either_link(edit rng, bits)
   all_views = Views.new(link)
-  var sketch = Sketch.new(all_views, Layout.new(link, any_codewords(edit rng, link)))
+  var sketch = try Sketch.new(all_views, Layout.new(link, any_codewords(edit rng, link)))
   for _ in 0..20 {
     swap = any_swap(edit rng, link)
     if swap.target == sketch.layout.codewords[swap.level] { continue }
