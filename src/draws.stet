@@ -4,28 +4,29 @@ import hint
 import random
 
 // How many numbers may be taken after each call of `top_up`.
-pub const reserve = 8
+const reserve = 8
+const size = 256
 
-pub type Draws { rng: random.Rng, ahead: [u64; 256], at: u8 }
+pub type Draws { rng: random.Rng, ahead: [u64; size], at: Int }
 
 pub fn Draws.new(rng: random.Rng) -> Draws {
-  var draws = Draws { rng, ahead: [0; 256], at: 0 }
+  var draws = Draws { rng, ahead: [0; size], at: 0 }
   draws.fill_from(0)
   draws
 }
 
 fn Draws.fill_from(edit self, first: Size) {
   var rng = @rng
-  for at in first..256 { @ahead[at] = rng.next() }
+  for at in first..size { @ahead[at] = rng.next() }
   @rng = rng
 }
 
 pub inline fn Draws.top_up(edit self) {
-  if @at >= 256 - reserve { @refill() }
+  if @at >= size - reserve { @refill() }
 }
 
 fn Draws.refill(edit self) {
-  left = 256 - Int(@at)
+  left = size - @at
   for at in 0..left { @ahead[at] = @ahead[@at + at] }
   @fill_from(left)
   @at = 0
@@ -37,7 +38,7 @@ pub inline fn Draws.below(edit self, n: Int) -> Int { @below_if(true, n) }
 pub inline fn Draws.below_if(edit self, is_wanted: Bool, n: Int) -> Int {
   if @ahead[@at] *% u64(n) < u64(n) and is_wanted { @skip_biased(u64(n)) }
   number = @ahead[@at].mul_high(u64(n))
-  @at += u8(Int(is_wanted))
+  @at += Int(is_wanted)
   Int(number)
 }
 

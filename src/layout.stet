@@ -1,5 +1,5 @@
 // An assignment of codewords that the search changes one swap at a time.
-import ./link { LevelId, Link, Pattern }
+import ./link { LevelId, Link, Pattern, max_bits }
 
 // Gives `level` the codeword `target`. Any level that had it gets the one that's given up.
 pub data Swap { level: LevelId, target: Pattern }
@@ -17,7 +17,7 @@ const nobody = Occupant { level: 0, ceiling: 255 }
 data Neighbors { levels: [u8; 16], ceilings: [u8; 16] }
 
 pub type Layout {
-  pub readonly bits: Int,
+  pub readonly bits: Int where 1 <= it <= max_bits,
   pub readonly codewords: List<Pattern>,
   senders: List<u16>,          // for each pattern, its sender
   neighbors: List<Neighbors>,  // for each pattern

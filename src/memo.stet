@@ -1,7 +1,7 @@
 // Remembers a lower bound on the harm of layouts that were tried lately. As a search cools, it
 // keeps returning to a few layouts and trying the same swaps on them.
 import ./layout { Layout, Swap }
-import ./link { LevelId, Pattern, max_bits }
+import ./link { Pattern, max_bits }
 
 const slot_bits = 12
 
@@ -31,13 +31,15 @@ inline fn slot(layout: Fingerprint) -> Int { Int(layout >> (64 - slot_bits)) }
 // Returns the bits of the fingerprint that a swap flips.
 pub inline fn change(before: Layout, swap: Swap) -> Fingerprint {
   source = before.codewords[swap.level]
-  moved = mark(swap.level, source) ^ mark(swap.level, swap.target)
-  other = before.owner(swap.target) else return moved
-  moved ^ mark(other, source) ^ mark(other, swap.target)
+  other = before.sender(swap.target)
+  mark(swap.level, source)
+    ^ mark(swap.level, swap.target)
+    ^ mark(other, source)
+    ^ mark(other, swap.target)
 }
 
-// Hashes a level and its codeword, with SplitMix64's multipliers.
-inline fn mark(level: LevelId, word: Pattern) -> Fingerprint {
-  mixed = u64((level << max_bits | word) + 1) *% 0xbf58_476d_1ce4_e5b9
+// Hashes a pattern and its sender, with SplitMix64's multipliers.
+inline fn mark(sender: Int, word: Pattern) -> Fingerprint {
+  mixed = u64((sender << max_bits | word) + 1) *% 0xbf58_476d_1ce4_e5b9
   (mixed ^ (mixed >> 29)) *% 0x94d0_49bb_1331_11eb
 }

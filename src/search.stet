@@ -124,7 +124,7 @@ simd fn lower_harm<J: Judge>(edit judge: J, swaps: Int, edit draws: Draws) -> Li
     // on islands that no single swap connects.
     added = judge.current_layout().strain_after(swap) - judge.current_layout().strain
     slack = schedule.next(edit draws)
-    if not try_swap(edit judge, swap, slack, F64(added) / levels) { continue }
+    if not try_swap(edit judge, swap, slack, F64(added), levels) { continue }
     if judge.current_layout().strain > 0 { continue }
 
     harm = judge.current_harm()
@@ -142,11 +142,17 @@ simd fn lower_harm<J: Judge>(edit judge: J, swaps: Int, edit draws: Draws) -> Li
 }
 
 // Most swaps are so bad that a rough upper limit on the slack is enough to refuse them.
-inline fn try_swap<J: Judge>(edit judge: J, swap: Swap, slack: Slack, used_up: F64) -> Bool {
+inline fn try_swap<J: Judge>(
+  edit judge: J,
+  swap: Swap,
+  slack: Slack,
+  added_strain: F64,
+  levels: F64,
+) -> Bool {
   harm = judge.current_harm()
-  most = slack.at_most() - used_up
+  most = slack.at_most() + 1e-9 - added_strain * (1.0 / levels)  // with room for rounding
   if most < 0.0 or judge.rules_out(swap, harm + harm.abs() * most) { return false }
-  left = slack.exact() - used_up
+  left = slack.exact() - added_strain / levels
   left >= 0.0 and judge.decide(swap, harm + harm.abs() * left)
 }
 
