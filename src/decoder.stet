@@ -21,7 +21,7 @@ pub simd fn complete(link: Link, codewords: [Pattern]) -> Tables {
   var allowed = List.filled(codewords.size, false), decode = List<Action>()
   for received in 0..link.pattern_count() {
     if places.owner(received) is some(owner) {
-      decode.push(:feel(owner))
+      decode.push(:feel(u8(owner)))
       continue
     }
 
@@ -90,7 +90,7 @@ fn choose(harms: [F64], hold_harm: F64, allowed: [Bool]) -> Action {
     }
 
     if allowed[id] and harm < least {
-      action = :feel(id)
+      action = :feel(u8(id))
       least = harm
     }
   }

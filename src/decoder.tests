@@ -42,7 +42,7 @@ test "no other acceptable action for any pattern does less harm" (seed: u32) {
   link = samples.odd_link(edit rng, 4, level_count)
   chosen = complete(link, any_codewords(edit rng, link))
   for received in 0..link.pattern_count() {
-    for action in List.filled_by(level_count, felt => Action.feel(felt)) + [Action.hold] {
+    for action in List.filled_by(level_count, felt => Action.feel(u8(felt))) + [Action.hold] {
       var other = copy chosen
       other.decode[received] = action
 
@@ -59,7 +59,7 @@ fn plain_complete(link: Link, codewords: [Pattern]) -> Tables {
   shares = link.shares()
   chances = link.damage_chances()
   decode = List.filled_by(link.pattern_count(), received => {
-    if codewords.find(received) is some(owner) { return Action.feel(owner) }
+    if codewords.find(received) is some(owner) { return Action.feel(u8(owner)) }
 
     arrivals =
       List.filled_by(codewords.size, sent => shares[sent] * chances[codewords[sent] ^ received])

@@ -11,7 +11,7 @@ pub data Flip {
   cost: F64,
 }
 
-pub fn Flip.is_corrected(self) -> Bool { @action == :feel(@sent) }
+pub fn Flip.is_corrected(self) -> Bool { @action == :feel(u8(@sent)) }
 
 // Lists every flip of every codeword, by cost and then by jump, with the worst first.
 pub fn worst_first(link: Link, tables: Tables) -> List<Flip> {

@@ -3,7 +3,7 @@
 import ./layout { Layout, Swap }
 import ./link { Pattern, max_bits }
 
-const slot_bits = 12
+const slot_bits = 11
 
 // A 64-bit hash of how a layout differs from the one that the search began with.
 pub type Fingerprint = u64

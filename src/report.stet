@@ -44,10 +44,16 @@ fn encode_table(link: Link, tables: Tables) -> Text {
   section("Encode", rows)
 }
 
+// This can have thousands of rows, so they're written out as they come. No outcome is wider than
+// its heading.
 fn decode_table(link: Link, tables: Tables) -> Text {
-  var rows: List<List<Text>> = [["received", "felt"]]
-  for pattern, action in tables.decode { rows.push([binary(link, pattern), outcome(action)]) }
-  section("Decode", rows)
+  width = max("received".size, link.bits())
+  var out = "Decode\n{"received".pad_start(width)}  felt\n"
+  for pattern, action in tables.decode {
+    out.add("{binary(link, pattern).pad_start(width)}  {outcome(action).pad_start("felt".size)}\n")
+  }
+
+  out
 }
 
 fn worst_flips(link: Link, ranked: [Flip], count: Size) -> Text {

@@ -62,14 +62,12 @@ fn offer_all(edit best: Best, link: Link, proposals: [Tables]) {
 // cores.
 fn propose(link: Link, all_views: Views, effort: Effort, round: Int) -> Tables {
   var rng = random.stream(effort.seed, round)
-  var layout = Layout.new(link, Start.all[round % Start.all.size].codewords(link, edit rng))
+  start = Start.all[round % Start.all.size].codewords(link, edit rng)
   var draws = Draws.new(rng)
-  relieve_strain(edit layout, effort.swaps, edit draws)
-  if layout.strain > 0 { return decoder.complete(link, layout.codewords) }
-  rough = Stage.annealing.run(link, all_views, layout, effort.swaps, edit draws)
-  polished =
-    Stage.polishing.run(link, all_views, Layout.new(link, rough), effort.swaps / 8, edit draws)
-  decoder.complete(link, polished)
+  (relieved, strain) = relieve_strain(Layout.new(link, start), effort.swaps, edit draws)
+  if strain > 0 { return decoder.complete(link, relieved) }
+  rough = Stage.annealing.run(link, all_views, relieved, effort.swaps, edit draws)
+  decoder.complete(link, Stage.polishing.run(link, all_views, rough, effort.swaps / 8, edit draws))
 }
 
 type Stage = annealing | polishing
@@ -79,14 +77,14 @@ fn Stage.run(
   self,
   link: Link,
   all_views: Views,
-  layout: Layout,
+  start: [Pattern],
   swaps: Int,
   edit draws: Draws,
 ) -> List<Pattern> {
   unused = copy draws
-  @run_with(QuickJudge.new(all_views, layout), swaps, edit draws) catch _ {
+  @run_with(QuickJudge.new(all_views, Layout.new(link, start)), swaps, edit draws) catch _ {
     draws = unused
-    @run_with(Scorer.new(link, layout), swaps, edit draws) catch _ {
+    @run_with(Scorer.new(link, Layout.new(link, start)), swaps, edit draws) catch _ {
       panic("a Scorer never gives up")
     }
   }
@@ -99,15 +97,18 @@ fn Stage.run_with<J: Judge>(self, take judge: J, swaps: Int, edit draws: Draws) 
   }
 }
 
-simd fn relieve_strain(edit layout: Layout, swaps: Int, edit draws: Draws) {
+// Returns the codewords that it ends with, and any strain that's left.
+simd fn relieve_strain(take layout: Layout, swaps: Int, edit draws: Draws) -> (List<Pattern>, Int) {
   var schedule = Schedule.new(1.0, 0.1, swaps)
   for _ in 0..swaps {
-    if layout.strain == 0 { return }
+    if layout.strain == 0 { break }
     swap = pick_swap(layout, edit draws)
     if F64(layout.strain_after(swap) - layout.strain) <= schedule.next(edit draws).exact() {
       layout.apply(swap)
     }
   }
+
+  (layout.codewords, layout.strain)
 }
 
 // Returns the least harmful codewords without strain that it passes through.

@@ -37,7 +37,7 @@ test "it finds a code that corrects every single flip, when there's just room fo
   found = try run(link, Effort { rounds: 3, swaps: 3000, seed: 1 })
   for level, word in found.tables.encode {
     for bit in 0..7 {
-      expect found.tables.decode[word ^ (1 << bit)] == :feel(level)
+      expect found.tables.decode[word ^ (1 << bit)] == :feel(u8(level))
     }
   }
 }

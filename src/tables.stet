@@ -1,8 +1,8 @@
 // The two lookup tables, the rules that they have to keep, and the harm that they let through.
 import ./link { Link, LevelId, Pattern }
 
-// What the hand does when a pattern arrives.
-pub type Action = feel(LevelId) | hold
+// What the hand does when a pattern arrives. A level is kept in a byte, so that tables are small.
+pub type Action = feel(u8) | hold
 
 pub data Tables {
   encode: List<Pattern>,  // the codeword for each level
@@ -66,7 +66,7 @@ pub fn Tables.is_acceptable(self, link: Link) -> Bool {
 
   for sent, word in @encode {
     // Two levels can't both pass this with one codeword.
-    if @decode[word] != :feel(sent) { return false }
+    if @decode[word] != :feel(u8(sent)) { return false }
     for bit in 0..link.bits() {
       if @decode[word ^ (1 << bit)] is :feel(felt) and not link.allows(sent, felt) { return false }
     }

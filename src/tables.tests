@@ -14,7 +14,7 @@ test "a spare pattern can't jump too far, up or down, even on a bit that never f
   link = even_link(3, [0.0, 0.0], 10)
   var tables = gentle()
   felt: LevelId = each(0..3)
-  tables.decode[0b10] = :feel(felt)
+  tables.decode[0b10] = :feel(u8(felt))
   expect tables.is_acceptable(link) == (felt == 1)
 }
 
