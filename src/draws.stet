@@ -1,6 +1,5 @@
 // Gives the same numbers as a random.Rng, from draws that are made ahead. That lets a caller take a
 // number or leave it without a branch, which the processor would often guess wrong.
-import hint
 import random
 
 // How many numbers may be taken after each call of `top_up`.
@@ -44,7 +43,6 @@ pub inline fn Draws.below_if(edit self, is_wanted: Bool, n: Int) -> Int {
 
 // Drops the draws that would make some numbers likelier than others, as Rng.below does.
 fn Draws.skip_biased(edit self, n: u64) {
-  hint.no_inline()
   while @ahead[@at] *% n < (0 -% n) % n {
     @at += 1
     @refill()

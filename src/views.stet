@@ -49,12 +49,17 @@ pub type Views {
 pub fn Views.new(link: Link) -> Views {
   count = max(link.levels.size - span, 0).ceil_div(stride) + 1
   shares = link.shares()
-  size = shares.size.round_up(8) * count + 256
-  var weights = List.filled(size, rows.zeros), too_far = List.filled(size, Lanes(0))
+  var weights = List<Row>(), too_far = List<Lanes>()
   for sent, share in shares {
-    fill_weights(edit weights[sent * count..][..count], link, sent, share)
-    fill_too_far(edit too_far[sent * count..][..count], link, sent)
+    weights.grow_by(count, rows.zeros)
+    too_far.grow_by(count, 0)
+    fill_weights(edit weights[sent * count..], link, sent, share)
+    fill_too_far(edit too_far[sent * count..], link, sent)
   }
+
+  // `risks` reads the levels in eights, and `weights_of` reads on past the last view.
+  weights.grow_to(shares.size.round_up(8) * count + 256, rows.zeros)
+  too_far.grow_by(count, 0)
 
   var chances = link.damage_chances()
   chances[0] = 0.0
