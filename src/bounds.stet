@@ -5,6 +5,9 @@
 // once.
 part of sketch
 
+// The patterns that haven't been seen seldom add more than this part of what they could.
+const hope = 0.125
+
 // A swap, with what it takes to rescore one row.
 data Trial {
   level: Int,
@@ -28,7 +31,7 @@ inline fn Trial.new(all_views: Views, before: Layout, swap: Swap) -> Trial {
 }
 
 // Returns a lower bound on the harm that the swap adds. It stops improving the bound once it's
-// above `enough`, or looks as if it never will be.
+// above `enough`, or looks as if it never will be. The target can't be the level's own codeword.
 pub simd fn Sketch.least_rise(self, swap: Swap, enough: F64) -> F64 {
   trial = Trial.new(@views, @layout, swap)
   var rise = @rise_at_codewords(trial) + @rise_beside_codewords(trial)
@@ -96,9 +99,6 @@ simd fn Sketch.hidden_rise(self, trial: Trial, needed: F64) -> F64 {
   rise
 }
 
-// The patterns that haven't been seen seldom add more than this part of what they could.
-const hope = 0.125
-
 inline fn Sketch.rise_at_codewords(self, trial: Trial) -> F64 {
   scale = @views.chances[trial.source ^ trial.target]
   target_view = @spots[trial.target].view
@@ -141,6 +141,7 @@ inline fn Sketch.rise_beside_codewords(self, trial: Trial) -> F64 {
 }
 
 // Each pattern comes up once on each side, and counts on the side that's likelier to turn into it.
+// One that's beside the other codeword has been counted already, so its rival chance is 1.
 inline fn Sketch.rise_further_out(self, trial: Trial, group: damage.Group) -> F64 {
   apart = trial.source ^ trial.target
   var after = rows.zeros, before = 0.0

@@ -6,6 +6,11 @@
 // it's still at its source costs no more than adding it afterward would.
 part of sketch
 
+// These only share out the work: how many groups to look at around the source for each around the
+// target, and how much of what the target's unseen patterns could add is worth waiting for.
+const saved_per_costed = 4
+const hope_for_move = 0.03
+
 // What taking a level away saves, over the patterns that have been looked at so far.
 data Saving {
   swaps: Int,    // the number that had been made, since the next one makes this stale
@@ -41,7 +46,7 @@ pub simd fn Sketch.least_rise_of_move(edit self, swap: Swap, enough: F64) -> F64
         break
       }
 
-      saving.so_far += @saving_further_out(source, weights, next)
+      saving.so_far -= @rise_around(source, weights, next, at => -next.chances[at])
       saving.groups += 1
     }
 
@@ -54,11 +59,6 @@ pub simd fn Sketch.least_rise_of_move(edit self, swap: Swap, enough: F64) -> F64
   @savings[swap.level] = saving
   rise
 }
-
-// These only share out the work: how many groups to look at around the source for each around the
-// target, and how much of what the target's unseen patterns could add is worth waiting for.
-const saved_per_costed = 4
-const hope_for_move = 0.03
 
 inline fn Sketch.saving_nearby(self, level: Int, weights: [Row]) -> F64 {
   source = @layout.codewords[level]
@@ -74,15 +74,6 @@ inline fn Sketch.saving_nearby(self, level: Int, weights: [Row]) -> F64 {
   }
 
   saving
-}
-
-inline fn Sketch.saving_further_out(
-  self,
-  source: Pattern,
-  weights: [Row],
-  group: damage.Group,
-) -> F64 {
-  -@rise_around(source, weights, group, at => -group.chances[at])
 }
 
 // Patterns beside the source are left out, since taking the level away changes what they're

@@ -15,7 +15,8 @@
 // both codewords that their best action can't lose its lead, and then its risk is the only one to
 // look at.
 //
-// Rounding errors add up over many swaps, so these scores only guide the search.
+// Rounding errors add up over many swaps, so these scores only guide the search. It mostly uses
+// the quicker sketch.stet, and comes here when that can't decide (judge.stet).
 import ./layout { Layout, Swap, Window }
 import ./link { Link, Pattern }
 

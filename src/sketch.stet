@@ -29,9 +29,11 @@ pub type Sketch {
   vetoes: List<Vetoes>,         // for each pattern
   least: List<F64>,             // the risk of each pattern's best action
   arrivals: Arrivals,
+  savings: List<Saving>,  // for each level
+
+  // These are only used while a swap is being made.
   shifts: List<Row> = List.filled(max_levels, rows.zeros),  // a swap's factors, for each view
   unsettled: [u8; 1 << (max_bits - 3)] = [0; 1 << (max_bits - 3)],  // a bit for each pattern
-  savings: List<Saving>,  // for each level
 } where spots.size == rows.size, vetoes.size == rows.size, least.size == rows.size
 
 data Spot { view: u8, barred: Lanes }

@@ -10,8 +10,9 @@ import ./damage
 import ./link { Level, LevelId, Link, Pattern }
 import ./rows { Row, greater, lesser }
 
-pub const span = 5
-pub const stride = 2
+pub const span = 5    // the number of levels that have their own lanes
+pub const stride = 2  // from one view's first level to the next one's
+
 pub const hold_lane = 5
 pub const lighter_lane = 6
 pub const firmer_lane = 7
