@@ -38,8 +38,22 @@ A swap is rescored from the few terms that it changes (src/scorer.stet). The sea
 tables, and with no spare bit it can miss acceptable ones, so more rounds and swaps may help. Rounding
 also hides gains below about 10^-15 of the largest cost from it.
 
-On four cores, the default search takes 0.15 s for 16 levels on 6 bits, 0.4 s for 32 levels on 8 bits,
-and 13 s and 66 MB for 256 levels on 12 bits.
+For speed, most swaps are refused from a lower bound, and the rest are rescored from a sketch that has
+eight risks for each pattern (src/sketch.stet). If rounding could tip a decision, as when two layouts
+tie, that stage of the round is repeated with the full scorer, so the tables come out the same
+(src/judge.stet). The full scorer also takes over if there are many levels, and either holding costs
+far more than being three levels out, or costs don't grow with distance. It's 5 to 20 times slower,
+and needs up to 70 MB.
+
+These times are for the links in test/load.py, on four cores with AVX-512. With only AVX2, they're up
+to twice as long.
+
+| Levels | Bits | Search | Time | Memory |
+|-|-|-|-|-|
+| 16 | 6 | 32 rounds of 500,000 swaps | 0.6 s | 2.9 MB |
+| 32 | 8 | the same | 1.7 s | 2.9 MB |
+| 64 | 10 | the same | 5.0 s | 3.5 MB |
+| 256 | 12 | the default | 1.4 s | 7.8 MB |
 
 ## What's proved
 - Tables are checked on every run before they're accepted, and only accepted ones reach the code that
@@ -50,10 +64,14 @@ and 13 s and 66 MB for 256 levels on 12 bits.
   are only passed over for ones whose harm is no higher. The formula for harm is only tested.
 - Given each action's harm and which levels are allowed, a pattern is held exactly when no allowed
   level does less harm, and otherwise gets an allowed level that does least. Working out those harms
-  and levels is only tested.
+  and levels, and leaving out beforehand the levels that can't beat holding, is only tested.
 
 ## What's only tested
-- Incremental scores agree with scoring afresh, apart from rounding.
+- Incremental scores agree with scoring afresh, apart from rounding, and no swap adds less harm than
+  its lower bounds.
+- The fast search and decoder give exactly the tables of the plain ones, which are kept in the tests.
+  That rests on an estimated margin for rounding, and on 64-bit hashes of layouts not colliding. If
+  either failed, the search would take another path, and its tables would still be checked.
 - On a set of small links, the search finds the same least harm as trying every assignment.
 - Reading the input, ranking the flips and printing. test/audit.py recomputes what the built program's
   reports say, with its own arithmetic, on random links and one of the largest size.
