@@ -58,17 +58,51 @@ pub fn Link.allows(self, sent: LevelId, felt: LevelId) -> Bool {
   @jump(sent, felt) <= @allowed_jump
 }
 
+// The fraction of all samples that one level makes up.
+pub spec fn share_of(link: Link, sent: Int) -> F64 {
+  require 0 <= sent < link.levels.size
+  claim 0.0 <= result <= 1.0 by { total_covers_each(link.levels) }
+
+  link.levels[sent].frequency / link.levels.sum(level => F64(level.frequency))
+}
+
+proof fn total_covers_each(levels: [Level]) {
+  claim 0.0 <= levels.sum(level => F64(level.frequency))
+  claim every one in levels { one.frequency <= levels.sum(level => F64(level.frequency)) }
+}
+
+// The chance that, of the lowest `bits` bits, exactly those in the mask flip.
+pub spec fn chance_of(link: Link, mask: Int, bits: Int) -> F64 {
+  require 0 <= bits <= link.bit_error_rates.size
+  decreases bits
+  claim 0.0 <= result <= 1.0
+
+  if bits == 0 { return 1.0 }
+  rate: F64 = link.bit_error_rates[bits - 1]
+  chance_of(link, mask, bits - 1) * if (mask >> (bits - 1)) & 1 == 1 { rate } else { 1.0 - rate }
+}
+
 // Returns the fraction of all samples that each level makes up.
 pub fn Link.shares(self) -> List<F64> {
+  claim result.size == @levels.size
+  claim every sent, share in result { identical(share, share_of(self, sent)) }
+
   total = @levels.sum(level => F64(level.frequency))
   @levels.map(level => level.frequency / total)
 }
 
 // Returns, for each mask, the chance that a sample has exactly those bits flipped.
 pub fn Link.damage_chances(self) -> List<F64> {
+  claim result.size == 1 << @bit_error_rates.size
+  claim every mask, chance in result {
+    identical(chance, chance_of(self, mask, @bit_error_rates.size))
+  }
+
   List.filled_by(@pattern_count(), mask => {
     var chance = 1.0
     for bit, rate in @bit_error_rates {
+      invariant identical(chance, chance_of(self, mask, bit))
+
       chance *= if (mask >> bit) & 1 == 1 { rate } else { 1.0 - rate }
     }
 

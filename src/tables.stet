@@ -1,5 +1,7 @@
 // The two lookup tables, the rules that they have to keep, and the harm that they let through.
-import ./link { Link, LevelId, Pattern }
+part harm_formula
+
+import ./link { Amount, Link, LevelId, Pattern, chance_of, share_of }
 
 // What the hand does when a pattern arrives. A level is kept in a byte, so that tables are small.
 pub type Action = feel(u8) | hold
@@ -76,6 +78,8 @@ pub fn Tables.is_acceptable(self, link: Link) -> Bool {
 }
 
 pub fn Action.cost(self, link: Link, sent: LevelId) -> F64 {
+  claim identical(result, cost_of(link, sent, self))
+
   match self {
     :feel(felt) => link.levels[sent].costs[felt]
     :hold => link.levels[sent].hold_cost
@@ -84,11 +88,18 @@ pub fn Action.cost(self, link: Link, sent: LevelId) -> F64 {
 
 // Returns the expected harm of one sample, over every level and any number of flipped bits.
 pub fn Tables.harm(self, link: Link) -> F64 {
+  require @encode.size == link.levels.size
+  claim identical(result, expected_harm(link, self))
+
   chances = link.damage_chances()
   var total = 0.0
   for sent, share in link.shares() {
+    invariant identical(total, harm_to_levels(link, self, sent))
+
     var harm = 0.0
     for received, action in @decode {
+      invariant identical(harm, harm_to(link, self, sent, received))
+
       harm += chances[@encode[sent] ^ received] * action.cost(link, sent)
     }
 

@@ -1,4 +1,5 @@
-import ./samples { even_link }
+import random
+import ./samples { any_codewords, even_link, odd_link }
 
 // Three levels on two bits, with the middle one beside both of the others.
 fn gentle() -> Tables {
@@ -39,4 +40,32 @@ test "expected harm, worked by hand" {
   middle = 7.0 * 1.0 + 3.0 * 1.0 + 1.0 * 2.0
   firmest = 7.0 * 2.0 + 3.0 * 1.0 + 1.0 * 4.0
   expect gentle().harm(link).is_near((lightest + middle + firmest) / 96.0, 1e-15)
+}
+
+// Follows a word through the link a bit at a time, so it needs no masks and no table of chances.
+fn average_cost(link: Link, decode: [Action], sent: LevelId, word: Pattern, bit: Int) -> F64 {
+  rate = link.bit_error_rates.get(bit) else return decode[word].cost(link, sent)
+  rate * average_cost(link, decode, sent, word ^ (1 << bit), bit + 1)
+    + (1.0 - rate) * average_cost(link, decode, sent, word, bit + 1)
+}
+
+test "any tables' harm is their average cost, on every width of codeword" (seed: u32) {
+  var rng = random.new(seed)
+  bits = rng.between(1, 12)
+  count = rng.between(1, min(1 << bits, 5))
+  link = odd_link(edit rng, bits, count)
+  encode = any_codewords(edit rng, link)
+  decode = List.filled_by(link.pattern_count(), _ => if rng.chance(0.3) {
+    Action.hold
+  } else {
+    :feel(u8(rng.below(count)))
+  })
+
+  var cost = 0.0, samples = 0.0
+  for sent, level in link.levels {
+    cost += level.frequency * average_cost(link, decode, sent, encode[sent], 0)
+    samples += level.frequency
+  }
+
+  expect (Tables { encode, decode }.harm(link) - cost / samples).abs() <= 1e-12 * cost / samples
 }
