@@ -1,17 +1,26 @@
 // The best accepted tables so far. Whatever the search proposes has to get in through here.
 import ./link { Link }
-import ./tables { Tables, keeps_rules }
+import ./tables { Tables, expected_harm, keeps_rules }
 
 pub data Scored { tables: Tables, harm: F64 }
 
-pub type Best { pub readonly kept: Scored? }
-
-pub fn Best.new() -> Best { Best { kept: none } }
-
 // Whether the tables keep the rules on this link, and the harm beside them is theirs.
 pub spec fn is_sound(link: Link, scored: Scored) -> Bool {
-  keeps_rules(link, scored.tables) and identical(scored.harm, scored.tables.harm(link))
+  keeps_rules(link, scored.tables) and identical(scored.harm, expected_harm(link, scored.tables))
 }
+
+// Whether nothing is lost by passing over `tables`: they break a rule, or what's kept costs no
+// more.
+pub spec fn is_no_worse(link: Link, kept: Scored?, tables: Tables) -> Bool {
+  if keeps_rules(link, tables) {
+    kept is some(best) and best.harm <= expected_harm(link, tables)
+  }
+}
+
+pub type Best { pub readonly kept: Scored? }
+  claim if @kept is some(scored) { scored.harm >= 0.0 }
+
+pub fn Best.new() -> Best { Best { kept: none } }
 
 pub fn Best.offer(edit self, link: Link, take tables: Tables) {
   // Tables that were accepted are never lost, and only give way to cheaper ones.
@@ -24,9 +33,7 @@ pub fn Best.offer(edit self, link: Link, take tables: Tables) {
     or (@kept is some(after) and after.tables == old tables and is_sound(link, after))
 
   // Acceptable tables are only passed over for ones that cost no more.
-  claim if keeps_rules(link, old tables) {
-    @kept is some(after) and not ((old tables).harm(link) < after.harm)
-  }
+  claim is_no_worse(link, @kept, old tables)
 
   if not tables.is_acceptable(link) { return }
   harm = tables.harm(link)

@@ -2,10 +2,9 @@
 import printf
 import unicode
 import ./best { Scored, is_sound }
-import ./decoder
 import ./flips { Flip }
 import ./link { Link, Pattern }
-import ./starts
+import ./search
 import ./tables { Action, Tables }
 
 pub fn text(link: Link, found: Scored, worst_count: Size) -> Text {
@@ -22,7 +21,7 @@ pub fn text(link: Link, found: Scored, worst_count: Size) -> Text {
 }
 
 fn summary(link: Link, found: Scored, ranked: [Flip]) -> Text {
-  untuned = decoder.complete(link, starts.counting(link))
+  untuned = search.plain_binary(link)
   warning = if untuned.is_acceptable(link) { "" } else { ", which jump too far" }
   largest = ranked.map(flip => flip.jump).max() else panic("every codeword has a bit to flip")
   corrected = ranked.count(flip => flip.is_corrected())

@@ -4,7 +4,7 @@
 // lower the harm. The rounds only propose tables. It's Best that accepts them.
 import parallel
 import random
-import ./best { Best, Scored, is_sound }
+import ./best { Best, Scored, is_no_worse, is_sound }
 import ./decoder
 import ./draws { Draws }
 import ./judge { GaveUp, Judge, QuickJudge }
@@ -12,7 +12,7 @@ import ./layout { Layout, Swap }
 import ./link { Link, Pattern }
 import ./scorer { Scorer }
 import ./starts { Start }
-import ./tables { Tables, keeps_rules }
+import ./tables { Tables }
 import ./views { Views }
 
 // Each round's tables stay in memory until its batch has been offered.
@@ -28,46 +28,90 @@ pub data Effort {
 pub fn run(link: Link, effort: Effort) -> Scored? {
   claim if result is some(found) { is_sound(link, found) }
 
+  // If plain binary codewords or any round's tables are acceptable, it returns some that cost no
+  // more.
+  claim is_no_worse(link, result, plain_binary(link))
+  claim every round in 0..Int(effort.rounds) {
+    is_no_worse(link, result, propose(link, Views.new(link), effort.swaps, effort.seed, round))
+  }
+
+  // It returns one of those.
+  claim if result is some(found) {
+    found.tables == plain_binary(link) or any round in 0..Int(effort.rounds) {
+      found.tables == propose(link, Views.new(link), effort.swaps, effort.seed, round)
+    }
+  }
+
   all_views = Views.new(link)
   var best = Best.new()
-  best.offer(link, decoder.complete(link, starts.counting(link)))
-  for first in 0..Int(effort.rounds) by rounds_per_batch {
+  best.offer(link, plain_binary(link))
+  var first = 0
+  while first < effort.rounds {
+    invariant 0 <= first <= effort.rounds
+    invariant if best.kept is some(found) { is_sound(link, found) }
+    invariant is_no_worse(link, best.kept, plain_binary(link))
+    invariant every round in 0..first {
+      is_no_worse(link, best.kept, propose(link, all_views, effort.swaps, effort.seed, round))
+    }
+
+    invariant if best.kept is some(found) {
+      found.tables == plain_binary(link) or any round in 0..first {
+        found.tables == propose(link, all_views, effort.swaps, effort.seed, round)
+      }
+    }
+
     count = min(rounds_per_batch, effort.rounds - first)
-    offer_all(
-      edit best,
-      link,
-      parallel.filled_by(count, at => propose(link, all_views, effort, first + at)),
+    proposals = parallel.filled_by(
+      count,
+      at => propose(link, all_views, effort.swaps, effort.seed, first + at),
     )
+    prove every round in first..first + count {
+      identical(
+        proposals[round - first],
+        propose(link, all_views, effort.swaps, effort.seed, round),
+      )
+    }
+
+    offer_all(edit best, link, proposals)
+    first += count
   }
 
   best.kept
 }
 
+pub proof fn more_rounds_never_cost_more(link: Link, effort: Effort, more: u16) {
+  require effort.rounds <= more
+  claim if run(link, effort) returns some(shorter)
+      and run(link, Effort { ..effort, rounds: more }) returns longer {
+    longer is some(found) and found.harm <= shorter.harm
+  }
+}
+
+// The tables of a link that nobody has tuned, which the search has to match or beat.
+pub fn plain_binary(link: Link) -> Tables { decoder.complete(link, starts.counting(link)) }
+
 fn offer_all(edit best: Best, link: Link, proposals: [Tables]) {
-  claim identical(best.kept, old best.kept) or (best.kept is some(after) and is_sound(link, after))
+  claim identical(best.kept, old best.kept)
+    or (best.kept is some(after) and is_sound(link, after) and proposals.has(after.tables))
   claim if old best.kept is some(before) {
     best.kept is some(after) and (identical(after, before) or after.harm < before.harm)
   }
 
-  claim every tables in proposals {
-    if keeps_rules(link, tables) {
-      best.kept is some(after) and not (tables.harm(link) < after.harm)
-    }
-  }
+  claim every tables in proposals { is_no_worse(link, best.kept, tables) }
 
   for tables in proposals { best.offer(link, tables) }
 }
 
 // A round has its own random numbers, so its result doesn't depend on the number of rounds or
 // cores.
-fn propose(link: Link, all_views: Views, effort: Effort, round: Int) -> Tables {
-  var rng = random.stream(effort.seed, round)
+fn propose(link: Link, all_views: Views, swaps: Int, seed: Int, round: Int) -> Tables {
+  var rng = random.stream(seed, round)
   start = Start.all[round % Start.all.size].codewords(link, edit rng)
   var draws = Draws.new(rng)
-  (relieved, strain) = relieve_strain(Layout.new(link, start), effort.swaps, edit draws)
+  (relieved, strain) = relieve_strain(Layout.new(link, start), swaps, edit draws)
   if strain > 0 { return decoder.complete(link, relieved) }
-  rough = Stage.annealing.run(link, all_views, relieved, effort.swaps, edit draws)
-  decoder.complete(link, Stage.polishing.run(link, all_views, rough, effort.swaps / 8, edit draws))
+  rough = Stage.annealing.run(link, all_views, relieved, swaps, edit draws)
+  decoder.complete(link, Stage.polishing.run(link, all_views, rough, swaps / 8, edit draws))
 }
 
 type Stage = annealing | polishing

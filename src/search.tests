@@ -70,7 +70,7 @@ test "rounds past the first batch are new ones" {
 
 fn matches_plain(link: Link, swaps: u32, seed: Int, round: Int) -> Bool {
   effort = Effort { rounds: 1, swaps, seed }
-  propose(link, Views.new(link), effort, round) == plain_search.propose(link, effort, round)
+  propose(link, Views.new(link), swaps, seed, round) == plain_search.propose(link, effort, round)
 }
 
 test "a round proposes the very tables that the plain search does" (seed: u32, round: u8) {
