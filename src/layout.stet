@@ -1,5 +1,5 @@
 // An assignment of codewords that the search changes one swap at a time.
-import ./link { LevelId, Link, Pattern, max_bits }
+import ./link { LevelId, Link, Pattern, is_within_jump, max_bits, max_levels }
 
 // Gives `level` the codeword `target`. Any level that had it gets the one that's given up.
 pub data Swap { level: LevelId, target: Pattern }
@@ -27,12 +27,40 @@ pub type Layout {
   // flip goes. The layout has an acceptable decode table exactly when this is 0.
   pub readonly strain: Int,
 }
+  claim @senders.size == 1 << @bits and @codewords.size <= max_levels
+
+  // Whatever is swapped, each level has its own codeword, and no other pattern has a sender.
+  claim every level, word in @codewords { word < @senders.size and @senders[word] == level }
+  claim every word, level in @senders { level == @codewords.size or @codewords.get(level) == word }
+
+// Whether a flip of this sender's codeword may be felt as this level.
+pub spec fn Layout.reaches(self, sender: Int, felt: Int) -> Bool {
+  @reach.get(sender) is some(window) and window.has(felt)
+}
+
+pub spec fn Window.has(self, level: Int) -> Bool { @start <= level < @end }
 
 pub fn Layout.new(link: Link, take codewords: List<Pattern>) -> Layout {
   require codewords.size == link.levels.size
+  claim result.codewords == old codewords and result.bits == link.bit_error_rates.size
+  claim every sent in 0..link.levels.size {
+    every felt in 0..link.levels.size {
+      result.reaches(sent, felt) == is_within_jump(link, sent, felt)
+    }
+  }
+
+  claim every felt in 0..link.levels.size { result.reaches(link.levels.size, felt) }
 
   var senders = List.filled(link.pattern_count(), u16(codewords.size))
   for level, word in codewords {
+    invariant every done in 0..level {
+      codewords[done] < senders.size and senders[codewords[done]] == done
+    }
+
+    invariant every pattern, sender in senders {
+      sender == codewords.size or (sender < level and codewords[sender] == pattern)
+    }
+
     if senders[word] < codewords.size { panic("two levels were given the same codeword") }
     senders[word] = u16(level)
   }
@@ -57,6 +85,13 @@ pub fn Layout.new(link: Link, take codewords: List<Pattern>) -> Layout {
 
 // Pressures rise with the level, so the levels that are near enough form one run.
 fn reach_of(link: Link, level: LevelId) -> Window {
+  require level < link.levels.size
+  claim every felt in 0..link.levels.size { result.has(felt) == is_within_jump(link, level, felt) }
+
+  prove every firmer in 0..link.levels.size {
+    every lighter in 0..firmer { link.levels[lighter].pressure < link.levels[firmer].pressure }
+  }
+
   var start: Int = level, end = level + 1
   while start > 0 and link.allows(level, start - 1) { start -= 1 }
   while end < link.levels.size and link.allows(level, end) { end += 1 }
@@ -67,11 +102,22 @@ fn reach_of(link: Link, level: LevelId) -> Window {
 pub fn Layout.sender(self, pattern: Pattern) -> Int { @senders[pattern] }
 
 pub fn Layout.owner(self, pattern: Pattern) -> LevelId? {
+  claim if result is some(level) {
+    @codewords.get(level) == pattern
+  } else {
+    not @codewords.has(pattern)
+  }
+
   if @sender(pattern) < @codewords.size { LevelId(@sender(pattern)) } else { none }
 }
 
 // Returns the levels that a spare pattern may decode to.
 pub fn Layout.window(self, pattern: Pattern) -> Window {
+  claim result.end <= @codewords.size
+  claim every felt in 0..@codewords.size {
+    result.has(felt) == every bit in 0..@bits { @reaches(@sender(pattern ^ (1 << bit)), felt) }
+  }
+
   var start = u16(0), end = u16(@codewords.size)
   for bit in 0..@bits {
     sent = @sender(pattern ^ (1 << bit))
@@ -129,6 +175,18 @@ pub inline fn Layout.strain_after(self, swap: Swap) -> Int {
 }
 
 pub fn Layout.apply(edit self, swap: Swap) {
+  claim @codewords.size == (old @codewords).size
+  claim every level, word in old @codewords {
+    @codewords[level]
+      == if level == swap.level {
+        swap.target
+      } else if word == swap.target {
+        (old @codewords)[swap.level]
+      } else {
+        word
+      }
+  }
+
   @strain = @strain_after(swap)
   source = @codewords[swap.level]
   displaced = @occupant(swap.target)

@@ -54,7 +54,17 @@ pub fn Link.jump(self, sent: LevelId, felt: LevelId) -> Int {
   (Int(@levels[felt].pressure) - Int(@levels[sent].pressure)).abs()
 }
 
+// Whether both levels exist, and neither is more than the allowed jump above the other.
+pub spec fn is_within_jump(link: Link, sent: Int, felt: Int) -> Bool {
+  link.levels.get(sent) is some(meant)
+    and link.levels.get(felt) is some(other)
+    and other.pressure <= meant.pressure + link.allowed_jump
+    and other.pressure >= meant.pressure - link.allowed_jump
+}
+
 pub fn Link.allows(self, sent: LevelId, felt: LevelId) -> Bool {
+  claim result == is_within_jump(self, sent, felt)
+
   @jump(sent, felt) <= @allowed_jump
 }
 

@@ -1,7 +1,7 @@
 // The two lookup tables, the rules that they have to keep, and the harm that they let through.
 part harm_formula
 
-import ./link { Amount, Link, LevelId, Pattern, chance_of, share_of }
+import ./link { Amount, Link, LevelId, Pattern, chance_of, is_within_jump, share_of }
 
 // What the hand does when a pattern arrives. A level is kept in a byte, so that tables are small.
 pub type Action = feel(u8) | hold
@@ -36,10 +36,7 @@ pub spec fn decodes_exactly(tables: Tables) -> Bool {
 pub spec fn is_gentle(link: Link, tables: Tables, sent: Int, received: Int) -> Bool {
   match tables.decode.get(received) {
     some(:hold) => true
-    some(:feel(id)) => link.levels.get(sent) is some(meant)
-      and link.levels.get(id) is some(felt)
-      and felt.pressure <= meant.pressure + link.allowed_jump
-      and felt.pressure >= meant.pressure - link.allowed_jump
+    some(:feel(felt)) => is_within_jump(link, sent, felt)
     none => false
   }
 }
