@@ -33,9 +33,23 @@ pub type Layout {
   claim every level, word in @codewords { word < @senders.size and @senders[word] == level }
   claim every word, level in @senders { level == @codewords.size or @codewords.get(level) == word }
 
+  // A spare pattern rules out no level for its neighbors.
+  claim @reach.get(@codewords.size) is some(window)
+    and window.start == 0
+    and window.end == @codewords.size
+
 // Whether a flip of this sender's codeword may be felt as this level.
 pub spec fn Layout.reaches(self, sender: Int, felt: Int) -> Bool {
   @reach.get(sender) is some(window) and window.has(felt)
+}
+
+// Whether that's so of every sender that's one flip from the pattern.
+pub spec fn Layout.neighbors_reach(self, pattern: Int, felt: Int) -> Bool {
+  every sent, word in @codewords {
+    every bit in 0..@bits {
+      if word == pattern ^ (1 << bit) { @reaches(sent, felt) }
+    }
+  }
 }
 
 pub spec fn Window.has(self, level: Int) -> Bool { @start <= level < @end }
@@ -48,8 +62,6 @@ pub fn Layout.new(link: Link, take codewords: List<Pattern>) -> Layout {
       result.reaches(sent, felt) == is_within_jump(link, sent, felt)
     }
   }
-
-  claim every felt in 0..link.levels.size { result.reaches(link.levels.size, felt) }
 
   var senders = List.filled(link.pattern_count(), u16(codewords.size))
   for level, word in codewords {
@@ -114,15 +126,18 @@ pub fn Layout.owner(self, pattern: Pattern) -> LevelId? {
 // Returns the levels that a spare pattern may decode to.
 pub fn Layout.window(self, pattern: Pattern) -> Window {
   claim result.end <= @codewords.size
-  claim every felt in 0..@codewords.size {
-    result.has(felt) == every bit in 0..@bits { @reaches(@sender(pattern ^ (1 << bit)), felt) }
-  }
+  claim every felt in 0..@codewords.size { result.has(felt) == @neighbors_reach(pattern, felt) }
 
   var start = u16(0), end = u16(@codewords.size)
   for bit in 0..@bits {
     sent = @sender(pattern ^ (1 << bit))
     start = max(start, @reach[sent].start)
     end = min(end, @reach[sent].end)
+  }
+
+  prove every felt in 0..@codewords.size {
+    (start <= felt < end)
+      == every bit in 0..@bits { @reaches(@senders[pattern ^ (1 << bit)], felt) }
   }
 
   Window { start, end }
