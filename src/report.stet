@@ -2,13 +2,14 @@
 import printf
 import unicode
 import ./best { Scored, is_sound }
+import ./decoder { has_best_actions }
 import ./flips { Flip }
 import ./link { Link, Pattern }
 import ./search
 import ./tables { Action, Tables }
 
 pub fn text(link: Link, found: Scored, worst_count: Size) -> Text {
-  proved require is_sound(link, found)
+  proved require is_sound(link, found) and has_best_actions(link, found.tables)
 
   ranked = flips.worst_first(link, found.tables)
   sections = [

@@ -5,7 +5,7 @@
 import parallel
 import random
 import ./best { Best, Scored, is_no_worse, is_sound }
-import ./decoder
+import ./decoder { has_best_actions }
 import ./draws { Draws }
 import ./judge { GaveUp, Judge, QuickJudge }
 import ./layout { Layout, Swap }
@@ -26,7 +26,9 @@ pub data Effort {
 
 // Returns none if it found no acceptable tables, which doesn't show that there are none.
 pub fn run(link: Link, effort: Effort) -> Scored? {
-  claim if result is some(found) { is_sound(link, found) }
+  claim if result is some(found) {
+    is_sound(link, found) and has_best_actions(link, found.tables)
+  }
 
   // If plain binary codewords or any round's tables are acceptable, it returns some that cost no
   // more.
@@ -48,7 +50,10 @@ pub fn run(link: Link, effort: Effort) -> Scored? {
   var first = 0
   while first < effort.rounds {
     invariant 0 <= first <= effort.rounds
-    invariant if best.kept is some(found) { is_sound(link, found) }
+    invariant if best.kept is some(found) {
+      is_sound(link, found) and has_best_actions(link, found.tables)
+    }
+
     invariant is_no_worse(link, best.kept, plain_binary(link))
     invariant every round in 0..first {
       is_no_worse(link, best.kept, propose(link, all_views, effort.swaps, effort.seed, round))
@@ -88,7 +93,12 @@ pub proof fn more_rounds_never_cost_more(link: Link, effort: Effort, more: u16) 
 }
 
 // The tables of a link that nobody has tuned, which the search has to match or beat.
-pub fn plain_binary(link: Link) -> Tables { decoder.complete(link, starts.counting(link)) }
+pub fn plain_binary(link: Link) -> Tables {
+  claim every level, word in result.encode { word == level }
+  claim has_best_actions(link, result)
+
+  decoder.complete(link, starts.counting(link))
+}
 
 fn offer_all(edit best: Best, link: Link, proposals: [Tables]) {
   claim identical(best.kept, old best.kept)
@@ -105,6 +115,8 @@ fn offer_all(edit best: Best, link: Link, proposals: [Tables]) {
 // A round has its own random numbers, so its result doesn't depend on the number of rounds or
 // cores.
 fn propose(link: Link, all_views: Views, swaps: Int, seed: Int, round: Int) -> Tables {
+  claim has_best_actions(link, result)
+
   var rng = random.stream(seed, round)
   start = Start.all[round % Start.all.size].codewords(link, edit rng)
   var draws = Draws.new(rng)
