@@ -11,28 +11,28 @@ import ./tables { Action, Tables }
 pub fn text(link: Link, found: Scored, worst_count: Size) -> Text {
   proved require is_sound(link, found) and has_best_actions(link, found.tables)
 
-  ranked = flips.worst_first(link, found.tables)
   sections = [
-    summary(link, found, ranked),
+    summary(link, found),
     encode_table(link, found.tables),
     decode_table(link, found.tables),
-    worst_flips(link, ranked, worst_count),
+    flips_table(link, flips.worst(link, found.tables, worst_count)),
   ]
   sections.join("\n")
 }
 
-fn summary(link: Link, found: Scored, ranked: [Flip]) -> Text {
+fn summary(link: Link, found: Scored) -> Text {
   untuned = search.plain_binary(link)
   warning = if untuned.is_acceptable(link) { "" } else { ", which jump too far" }
-  largest = ranked.map(flip => flip.jump).max() else panic("every codeword has a bit to flip")
-  corrected = ranked.count(flip => flip.is_corrected())
-  held = ranked.count(flip => flip.action is :hold)
+  all_flips = flips.list(link, found.tables)
+  largest = all_flips.map(flip => flip.jump).max() else panic("every codeword has a bit to flip")
+  corrected = all_flips.count(flip => flip.is_corrected())
+  held = all_flips.count(flip => flip.action is :hold)
 
   "Expected harm per sample: {number(found.harm)}\n"
     + "With plain binary codewords{warning}: {number(untuned.harm(link))}\n"
     + "Largest jump from a single flip: {largest} of the {link.allowed_jump} allowed\n"
     + "Single flips: {corrected} corrected, {held} held, "
-    + "{ranked.size - corrected - held} felt as another level\n"
+    + "{all_flips.size - corrected - held} felt as another level\n"
 }
 
 fn encode_table(link: Link, tables: Tables) -> Text {
@@ -56,9 +56,9 @@ fn decode_table(link: Link, tables: Tables) -> Text {
   out
 }
 
-fn worst_flips(link: Link, ranked: [Flip], count: Size) -> Text {
+fn flips_table(link: Link, worst: [Flip]) -> Text {
   var rows: List<List<Text>> = [["sent", "bit", "received", "felt", "jump", "cost"]]
-  for flip in ranked.filter(flip => not flip.is_corrected()).first_items(count) {
+  for flip in worst {
     jump = if flip.action is :hold { "-" } else { "{flip.jump}" }
     rows.push([
       "{flip.sent}",
