@@ -1,8 +1,10 @@
 #!/usr/bin/env python3
-# Reads the built program's reports as a user would, and checks each against its link with
-# arithmetic that shares nothing with the program's.
+# Reads the built program's reports as a user would, and checks every number in them against the
+# link, with arithmetic that shares nothing with the program's.
+import collections
 import json
 import math
+import operator
 import os
 import random
 import re
@@ -24,95 +26,188 @@ def make_link(rng, bits, count):
     return {"allowed_jump": rng.randint(0, 900), "bit_error_rates": rates, "levels": levels}
 
 
+# Costs are fractions that often tie, some levels are never sent, and pressures reach the limit.
+def make_odd_link(rng, bits, count):
+    step = (2**32 - 1) // max(count - 1, 1)
+    levels = [
+        {
+            "pressure": sent * step,
+            "frequency": rng.choice([0, 0.3, 1e9]) if sent else 1,
+            "costs": [rng.randint(0, 3) / 7 * (felt != sent) for felt in range(count)],
+            "hold_cost": rng.randint(0, 3) / 7,
+        }
+        for sent in range(count)
+    ]
+    rates = [rng.choice([0, 0.01, 0.01, 0.5, 0.9, 1]) for _ in range(bits)]
+    return {"allowed_jump": step * rng.randrange(count), "bit_error_rates": rates, "levels": levels}
+
+
 def run(link, *options):
-    command = [os.environ["PROGRAM"], "--worst", "9999", *options]
+    command = [os.environ["PROGRAM"], "--rounds", "4", "--swaps", "2000", *options]
     return subprocess.run(command, input=json.dumps(link), capture_output=True, text=True)
 
 
-def audit(link, report):
+# A link with a choice of codewords. A hold is None.
+class Code:
+    def __init__(self, link, encode):
+        self.encode, self.levels, self.limit = encode, link["levels"], link["allowed_jump"]
+        rates = link["bit_error_rates"]
+        self.chances = [
+            math.prod(rate if mask >> bit & 1 else 1 - rate for bit, rate in enumerate(rates))
+            for mask in range(2 ** len(rates))
+        ]
+        total = sum(level["frequency"] for level in self.levels)
+        self.shares = [level["frequency"] / total for level in self.levels]
+        self.costs = {
+            felt: [level["costs"][felt] for level in self.levels] for felt in range(len(encode))
+        }
+        self.costs[None] = [level["hold_cost"] for level in self.levels]
+        self.flips = [
+            (sent, bit, word ^ 1 << bit)
+            for sent, word in enumerate(encode)
+            for bit in range(len(rates))
+        ]
+
+    def jump(self, sent, felt):
+        if felt is None:
+            return 0
+        return abs(self.levels[felt]["pressure"] - self.levels[sent]["pressure"])
+
+    def least_risk(self, received, actions):
+        arrivals = [
+            share * self.chances[word ^ received] for share, word in zip(self.shares, self.encode)
+        ]
+        return min(sum(map(operator.mul, arrivals, self.costs[felt])) for felt in actions)
+
+    def allowed(self, received):
+        if received in self.encode:
+            return [self.encode.index(received)]
+        senders = [sent for sent, _, flipped in self.flips if flipped == received]
+        return [
+            felt
+            for felt in self.costs
+            if all(self.jump(sent, felt) <= self.limit for sent in senders)
+        ]
+
+
+def is_printed_as(text, number):
+    return math.isclose(float(text), number, rel_tol=1e-5)  # Six digits are printed.
+
+
+def read_report(report):
     summary, *tables = [part.splitlines() for part in report.split("\n\n")]
-    encode_rows, decode_rows, flip_rows = [[row.split() for row in rows[2:]] for rows in tables]
-    levels, rates = link["levels"], link["bit_error_rates"]
-    bits, ids = range(len(rates)), range(len(levels))
+    return summary, *[[row.split() for row in rows[2:]] for rows in tables]
+
+
+def audit_tables(link, encode_rows, decode_rows):
+    bits = len(link["bit_error_rates"])
     encode = [int(row[2], 2) for row in encode_rows]
     decode = [None if row[1] == "hold" else int(row[1]) for row in decode_rows]
-    assert [int(row[0], 2) for row in decode_rows] == list(range(2 ** len(rates)))
-
-    def cost(sent, felt):
-        return levels[sent]["hold_cost"] if felt is None else levels[sent]["costs"][felt]
-
-    def jump(sent, felt):
-        return 0 if felt is None else abs(levels[felt]["pressure"] - levels[sent]["pressure"])
-
-    total = sum(level["frequency"] for level in levels)
-    chances = [
-        math.prod(rates[bit] if mask >> bit & 1 else 1 - rates[bit] for bit in bits)
-        for mask in range(len(decode))
+    assert encode_rows == [
+        [str(sent), str(level["pressure"]), f"{encode[sent]:0{bits}b}"]
+        for sent, level in enumerate(link["levels"])
     ]
-
-    def risk(received, felt):
-        return sum(
-            levels[sent]["frequency"] / total * chances[encode[sent] ^ received] * cost(sent, felt)
-            for sent in ids
-        )
-
-    assert [decode[word] for word in encode] == list(ids)
-
-    flips = [(sent, bit, encode[sent] ^ 1 << bit) for sent in ids for bit in bits]
-    largest = max(jump(sent, decode[received]) for sent, _, received in flips)
-    assert largest <= link["allowed_jump"]
-    assert summary[2].split(": ")[1].split()[0] == str(largest)
-
-    harm = sum(risk(received, felt) for received, felt in enumerate(decode))
-    assert math.isclose(float(summary[0].split()[-1]), harm, rel_tol=1e-5)  # Six digits are printed.
-
-    wrong = [
-        (cost(sent, decode[received]), jump(sent, decode[received]), sent, bit, received)
-        for sent, bit, received in flips
-        if decode[received] != sent
-    ]
-    assert sorted(wrong, key=lambda flip: (-flip[0], -flip[1])) == [
-        (float(shown_cost), int(shown_jump.replace("-", "0")), int(sent), int(bit), int(received, 2))
-        for sent, bit, received, _, shown_jump, shown_cost in flip_rows
-    ]
+    assert [row[0] for row in decode_rows] == [f"{pattern:0{bits}b}" for pattern in range(2**bits)]
+    assert [decode[word] for word in encode] == list(range(len(encode)))
 
     # No spare pattern has a better action. On the largest link, only a sample of them is tried.
+    code = Code(link, encode)
     spare = sorted(set(range(len(decode))) - set(encode))
     for received in random.Random(0).sample(spare, min(len(spare), 128)):
-        senders = [sent for sent, _, flipped in flips if flipped == received]
-        least = min(
-            risk(received, felt)
-            for felt in [None, *ids]
-            if all(jump(sent, felt) <= link["allowed_jump"] for sent in senders)
-        )
-        assert math.isclose(risk(received, decode[received]), least, rel_tol=1e-12)
+        least = code.least_risk(received, code.allowed(received))
+        assert math.isclose(code.least_risk(received, [decode[received]]), least, rel_tol=1e-12)
 
-    return encode, decode
+    return code, decode
 
 
-def read_header(header):
-    hold = int(re.search(r"#define GENTLE_HOLD (\d+)", header)[1])
-    arrays = re.findall(r"\{(.*?),\s*\}", header, re.DOTALL)
-    encode, decode = [json.loads(f"[{entries}]") for entries in arrays]
-    return encode, [None if entry == hold else entry for entry in decode]
+def audit_harms(link, code, decode, lines):
+    harm = sum(code.least_risk(received, [felt]) for received, felt in enumerate(decode))
+    assert is_printed_as(lines[0].split()[-1], harm)
+
+    plain = Code(link, list(range(len(code.encode))))
+    plain_harm = sum(
+        plain.least_risk(received, plain.allowed(received)) for received in range(len(decode))
+    )
+    assert is_printed_as(lines[1].split()[-1], plain_harm)
+
+    is_acceptable = all(
+        plain.jump(sent, received) <= plain.limit
+        for sent, _, received in plain.flips
+        if received < len(plain.encode)
+    )
+    assert ("jump too far" not in lines[1]) == is_acceptable
+    assert not is_acceptable or harm <= plain_harm * (1 + 1e-12)
+    seen["plain is acceptable" if is_acceptable else "plain jumps too far"] += 1
 
 
-rng = random.Random(1)
-audited = 0
-for _ in range(150):
-    bits = rng.randint(1, 7)
-    link = make_link(rng, bits, rng.randint(1, min(2**bits, 40)))
-    result = run(link, "--rounds", "4", "--swaps", "2000")
+def audit_flips(code, decode, lines, flip_rows, worst):
+    largest = max(code.jump(sent, decode[received]) for sent, _, received in code.flips)
+    assert largest <= code.limit
+    assert re.findall(r"\d+", lines[0]) == [str(largest), str(code.limit)]
+
+    kinds = collections.Counter(
+        {sent: "corrected", None: "held"}.get(decode[received], "felt")
+        for sent, _, received in code.flips
+    )
+    shown = re.findall(r"(\d+) (\w+)", lines[1])
+    assert shown == [(str(kinds[kind]), kind) for kind in ["corrected", "held", "felt"]]
+    seen.update(kinds.keys())
+
+    wrong = sorted(
+        (-code.costs[felt][sent], -code.jump(sent, felt), sent, bit, received, felt)
+        for sent, bit, received in code.flips
+        if (felt := decode[received]) != sent
+    )
+    bits = len(decode).bit_length() - 1
+    assert flip_rows == [
+        [str(sent), str(bit), f"{received:0{bits}b}"]
+        + (["hold", "-"] if felt is None else [str(felt), str(-jump)])
+        + [f"{-cost:g}"]
+        for cost, jump, sent, bit, received, felt in wrong[:worst]
+    ]
+
+
+def audit_header(link, header, encode, decode):
+    defines = dict(re.findall(r"#define (\w+) (\d+)", header))
+    assert int(defines["GENTLE_BITS"]) == len(link["bit_error_rates"])
+    hold = int(defines["GENTLE_HOLD"])
+    assert hold == len(encode)
+
+    arrays = {}
+    found = re.findall(r"uint(\d+)_t (\w+)\[(\d+)\] = \{(.*?),\s*\}", header, re.DOTALL)
+    for width, name, size, text in found:
+        arrays[name] = json.loads(f"[{text}]")
+        assert len(arrays[name]) == int(size) and max(arrays[name]) < 2 ** int(width)
+    actions = [hold if felt is None else felt for felt in decode]
+    assert arrays == {"gentle_encode": encode, "gentle_decode": actions}
+
+
+def audit(link, worst):
+    result = run(link, "--worst", str(worst))
     if result.returncode == 1:
-        assert result.stdout == "" and 2 * len(link["levels"]) > 2**bits, result.stderr
-    else:
-        assert result.returncode == 0, result.stderr
-        audit(link, result.stdout)
-        audited += 1
-assert audited >= 100
+        assert result.stdout == "", result.stderr
+        assert 2 * len(link["levels"]) > 2 ** len(link["bit_error_rates"]), result.stderr
+        return False
 
-largest_link = make_link(rng, 12, 256)
-result = run(largest_link, "--rounds", "4", "--swaps", "2000")
-assert result.returncode == 0, result.stderr
-header = run(largest_link, "--rounds", "4", "--swaps", "2000", "--c-header")
-assert audit(largest_link, result.stdout) == read_header(header.stdout)
+    assert result.returncode == 0, result.stderr
+    summary, encode_rows, decode_rows, flip_rows = read_report(result.stdout)
+    code, decode = audit_tables(link, encode_rows, decode_rows)
+    audit_harms(link, code, decode, summary[:2])
+    audit_flips(code, decode, summary[2:], flip_rows, worst)
+    audit_header(link, run(link, "--c-header").stdout, code.encode, decode)
+    return True
+
+
+def any_size(rng):
+    bits = rng.randint(1, 7)
+    return bits, rng.randint(1, min(2**bits, 40))
+
+
+seen = collections.Counter()
+rng = random.Random(1)
+assert sum(audit(make_link(rng, *any_size(rng)), 9999) for _ in range(150)) >= 100
+assert audit(make_link(rng, 12, 256), 9999)
+assert sum(audit(make_odd_link(rng, *any_size(rng)), rng.randint(0, 30)) for _ in range(100)) >= 60
+
+# Each kind of flip, and each wording of the plain binary line, came up often.
+assert len(seen) == 5 and min(seen.values()) >= 20, seen
