@@ -1,6 +1,6 @@
 import random
 import ./decoder
-import ./samples { any_codewords, any_link, even_link }
+import ./samples { any_codewords, any_link, any_start, even_link, near_swap, wide_link }
 
 test "a swap exchanges two codewords, or moves one to a spare pattern" {
   var layout = Layout.new(even_link(3, [0.1, 0.1], 10), [0b00, 0b01, 0b10])
@@ -46,5 +46,14 @@ test "the lightest and firmest of the most levels can be neighbors" {
   link = even_link(256, [0.1; 8], 0)
   var layout = Layout.new(link, List.filled_by(256, word => Pattern(word)))
   layout.apply(Swap { level: 255, target: 1 })
+  expect layout.strain == plain_strain(link, layout.codewords)
+}
+
+test "strain stays true on wide links too" (seed: u32) {
+  var rng = random.new(seed)
+  link = wide_link(edit rng)
+  var layout = any_start(edit rng, link)
+  for _ in 0..40 { layout.apply(near_swap(edit rng, layout)) }
+  expect layout == Layout.new(link, layout.codewords)
   expect layout.strain == plain_strain(link, layout.codewords)
 }

@@ -1,6 +1,8 @@
 // Links for the other tests to use.
 import random
+import ./layout { Layout, Swap }
 import ./link { Amount, Level, Link, Pattern, Rate }
+import ./starts { Start }
 
 // Equally frequent levels at pressures 0, 10, 20…, where being n levels out costs n squared.
 pub fn even_link(levels: Int, rates: [F64], allowed_jump: u32, hold_cost: F64 = 1.0) -> Link {
@@ -61,4 +63,85 @@ pub fn any_codewords(edit rng: random.Rng, link: Link) -> List<Pattern> {
   rng.shuffle(edit words)
   words.truncate(link.levels.size)
   words
+}
+
+pub type Rates = uneven | equal | clean | wild
+
+fn Rates.rate(self, bit: Int) -> Rate {
+  match self {
+    :uneven => 0.002 * F64(1 + bit * 7 % 12)
+    :equal => 0.01
+    :clean => 1e-7 * F64(1 + bit)
+    :wild => [0.0, 0.9, 0.01, 0.5, 1.0, 0.2][bit % 6]
+  }
+}
+
+pub type Costs = lopsided | square | slight | scattered
+
+fn Costs.cost(self, sent: Int, felt: Int) -> Amount {
+  gap = F64((felt - sent).abs())
+  match self {
+    :lopsided => gap * gap.sqrt() * if felt < sent { 2.0 } else { 1.0 }
+    :square => gap * gap
+    :slight => gap / 16.0
+    :scattered => F64(((felt - sent) * (felt + 3 * sent + 1)).floor_mod(11))
+  }
+}
+
+// Levels at pressures 0, 1, 2…, of which the lightest are sent the most.
+pub fn shaped_link(count: Int, bits: Int, allowed_jump: Int, rates: Rates, costs: Costs) -> Link {
+  Link {
+    allowed_jump: u32(allowed_jump),
+    bit_error_rates: List.filled_by(bits, bit => rates.rate(bit)),
+    levels: List.filled_by(count, sent => Level {
+      pressure: u32(sent),
+      frequency: F64((count + 1 - sent) / 2),
+      costs: List.filled_by(count, felt => costs.cost(sent, felt)),
+      hold_cost: F64(1 + sent % 3),
+    }),
+  }
+}
+
+// A link of any shape on 6 to 12 bits. The widest have the fewest levels, to keep tests quick.
+pub fn wide_link(edit rng: random.Rng) -> Link {
+  bits = rng.between(6, 12)
+  count = rng.between(2, min(1 << bits, (1 << 16) >> bits))
+  jump = rng.below(1 + count / rng.between(1, 8))
+  var link = shaped_link(count, bits, jump, Rates.all[rng.below(4)], Costs.all[rng.below(4)])
+  if rng.chance(0.5) {
+    for sent in 0..count {
+      link.levels[sent].frequency = 1.0 + 9.0 * rng.float()
+      link.levels[sent].hold_cost = 20.0 * rng.float()
+    }
+  }
+
+  link
+}
+
+// One of the search's own starts, which may be orderly or shuffled.
+pub fn any_start(edit rng: random.Rng, link: Link) -> Layout {
+  start = Start.all[rng.below(Start.all.size)]
+  Layout.new(link, start.codewords(link, edit rng))
+}
+
+// A swap that changes something, and lands within three flips of a similar level. On a wide link, a
+// target that's picked evenly is nearly always spare and far away.
+pub fn near_swap(edit rng: random.Rng, layout: Layout) -> Swap {
+  count = layout.codewords.size
+  level = rng.below(count)
+  var target = layout.codewords[(level + rng.between(-9, 9)).clamp(0, count - 1)]
+  for _ in 0..rng.below(4) { target ^= 1 << rng.below(layout.bits) }
+  if target == layout.codewords[level] { target ^= rng.between(1, (1 << layout.bits) - 1) }
+  Swap { level, target }
+}
+
+// How far rounding may move a harm: a tiny part of what it would be if all damage did its worst.
+pub fn rounding_room(link: Link) -> F64 {
+  var worst = 0.0
+  for sent, share in link.shares() {
+    level = link.levels[sent]
+    worst += share * max(level.hold_cost, level.costs.max() else 0.0)
+  }
+
+  1e-13 * worst * link.damage_chances()[1..].sum()
 }

@@ -1,6 +1,8 @@
 import random
 import ./decoder
-import ./samples { any_codewords, any_link, even_link }
+import ./samples {
+  any_codewords, any_link, any_start, even_link, near_swap, rounding_room, wide_link,
+}
 
 fn fresh_harm(link: Link, layout: Layout) -> F64 {
   decoder.complete(link, layout.codewords).harm(link)
@@ -54,4 +56,15 @@ test "on a wide link, where most patterns are far from a swap, leads stay true a
     _ = scorer.try_swap(any_swap(edit rng, link), scorer.harm * 1.1)
     expect (scorer.harm - fresh_harm(link, scorer.layout)).abs() <= 1e-12
   }
+}
+
+test "on a wide link of any shape, the score is that of scoring afresh" (seed: u32) {
+  var rng = random.new(seed)
+  link = wide_link(edit rng)
+  var scorer = Scorer.new(link, any_start(edit rng, link))
+  for _ in 0..20 {
+    _ = scorer.try_swap(near_swap(edit rng, scorer.layout), scorer.harm * 1.5)
+  }
+
+  expect (scorer.harm - fresh_harm(link, scorer.layout)).abs() <= rounding_room(link)
 }

@@ -1,7 +1,7 @@
 import random
 import ./decoder
 import ./link { Link }
-import ./samples { any_codewords, either_link }
+import ./samples { any_codewords, any_start, either_link, near_swap, rounding_room, wide_link }
 
 fn fresh_harm(link: Link, layout: Layout) -> F64 {
   decoder.complete(link, layout.codewords).harm(link)
@@ -44,4 +44,44 @@ test "a swap never adds less harm than its bound" (seed: u32) {
       }
     }
   }
+}
+
+// Makes some swaps, checks each against its bounds, and then scores the layout afresh.
+fn check_swaps(link: Link, edit rng: random.Rng, swaps: Int) {
+  all_views = Views.new(link)
+  room = rounding_room(link)
+  var sketch = Sketch.new(all_views, any_start(edit rng, link)) else panic("it has no limit")
+  for _ in 0..swaps {
+    // Several swaps are tried on each layout, since a bound reuses what earlier ones worked out.
+    for _ in 0..4 {
+      swap = near_swap(edit rng, sketch.layout)
+      var after = copy sketch
+      after.apply(swap)
+      rise = after.harm - sketch.harm
+      for enough in [0.0, rise / 2.0, rise] {
+        expect sketch.least_rise(swap, enough) <= rise + room
+        if sketch.layout.owner(swap.target) is none {
+          expect sketch.least_rise_of_move(swap, enough) <= rise + room
+        }
+      }
+    }
+
+    sketch.apply(near_swap(edit rng, sketch.layout))
+  }
+
+  expect (sketch.harm - fresh_harm(link, sketch.layout)).abs() <= room
+}
+
+test "on a wide link of any shape, bounds hold and the harm stays true" (seed: u32) {
+  set_time_limit(120s)
+  var rng = random.new(seed)
+  link = wide_link(edit rng)
+  check_swaps(link, edit rng, 6)
+}
+
+test "they do with the most levels too" {
+  set_time_limit(120s)
+  var rng = random.new(1)
+  (count, bits) = each((256, 8), (255, 10), (256, 12))
+  check_swaps(samples.shaped_link(count, bits, 16, :uneven, :lopsided), edit rng, 12)
 }
