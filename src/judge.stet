@@ -57,13 +57,17 @@ pub fn QuickJudge.new(views: Views, take layout: Layout) -> QuickJudge {
   patience = (tries_per_swap * rows_per_try) << layout.bits
   start = Sketch.new(views, layout, patience) else fail GaveUp.unsuited
   var judge = QuickJudge { sketch: start, noise, doubt: 0.0 }
-  judge.widen_margin()
+  judge.update_margin()
   judge
 }
 
-// Rounding errors go both ways, so they grow as the square root of the number of additions.
-fn QuickJudge.widen_margin(edit self) {
-  @doubt = 4.0 * @noise * F64(@sketch.swaps + 2 * (1 << @sketch.layout.bits)).sqrt()
+// The rounding errors in risks go both ways, so they grow as the square root of the number of
+// additions. Those in the total needn't, since equal rates give many patterns the very same risk.
+fn QuickJudge.update_margin(edit self) {
+  patterns = 1 << @sketch.layout.bits
+  in_risks = 4.0 * @noise * F64(@sketch.swaps + 2 * patterns).sqrt()
+  in_total = 2.0 * F64.epsilon() * F64(patterns) * @sketch.harm.abs()
+  @doubt = in_risks + in_total
 }
 
 fn QuickJudge.apply(edit self, swap: Swap) {
@@ -71,7 +75,7 @@ fn QuickJudge.apply(edit self, swap: Swap) {
   if @sketch.work > (rows_per_try * (@tries + 1000)) << @sketch.layout.bits { fail GaveUp.unsuited }
 
   @sketch.apply(swap)
-  @widen_margin()
+  @update_margin()
 }
 
 pub QuickJudge is Judge {

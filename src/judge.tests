@@ -1,6 +1,8 @@
 import random
 import ./link { Link, Rate }
-import ./samples { any_codewords, either_link, even_link, odd_link }
+import ./samples {
+  any_codewords, any_start, either_link, even_link, near_swap, odd_link, shaped_link, wide_link,
+}
 
 test "a quick judge decides as the Scorer does, and stays well inside its margin" (seed: u32) {
   var rng = random.new(seed)
@@ -44,4 +46,56 @@ test "it gives up on many levels whose costs follow no pattern" {
 
   all_views = Views.new(link)
   expect QuickJudge.new(all_views, Layout.new(link, any_codewords(edit rng, link))) fails :unsuited
+}
+
+fn makes(edit judge: QuickJudge, swap: Swap, limit: F64) -> Bool {
+  not judge.rules_out(swap, limit) and judge.decide(swap, limit)
+}
+
+// The limits are just either side of the true harm, where a bound that's a little high would show.
+test "on a wide link, it refuses no swap under the limit and makes none over it" (seed: u32) {
+  set_time_limit(120s)
+  var rng = random.new(seed)
+  link = wide_link(edit rng)
+  all_views = Views.new(link)
+  start = any_start(edit rng, link)
+  var full = Scorer.new(link, start)
+  var quick = QuickJudge.new(all_views, start) catch :unsuited { return }
+  for _ in 0..30 {
+    swap = near_swap(edit rng, full.layout)
+    undo = Swap { level: swap.level, target: full.layout.codewords[swap.level] }
+
+    // Going back and forth brings up layouts whose floors it remembers.
+    steps: List<Swap> = if rng.chance(0.7) { [swap, undo] } else { [swap] }
+    for step in steps {
+      _ = full.try_swap(step, F64.infinity())
+
+      // The margin is from before the swap, and part of it grows with the harm.
+      gap = 2.0 * quick.margin() + 1e-11 * full.harm
+      (under, over) = (full.harm - gap, full.harm + gap)
+
+      // It may find partway that the Scorer would be faster.
+      verdicts = [under, over].map(limit => makes(edit quick, step, limit)) catch :unsuited {
+        return
+      }
+
+      expect verdicts == [false, true]
+      expect quick.current_layout() == full.layout
+      expect (quick.current_harm() - full.harm).abs() <= quick.margin() / 2.0
+    }
+  }
+}
+
+// A margin that took all rounding errors to go both ways was too small for these.
+test "the margin covers thousands of equal risks that all round the same way" {
+  var rng = random.new(each(0..8))
+  link = shaped_link(each(12, 13, 16), 12, 0, :equal, :slight)
+  all_views = Views.new(link)
+  start = any_start(edit rng, link)
+  var quick = QuickJudge.new(all_views, start), full = Scorer.new(link, start)
+  for _ in 0..4 {
+    swap = near_swap(edit rng, full.layout)
+    expect makes(edit quick, swap, F64.infinity()) and full.try_swap(swap, F64.infinity())
+    expect (quick.current_harm() - full.harm).abs() <= quick.margin() / 2.0
+  }
 }
