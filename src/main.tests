@@ -50,6 +50,19 @@ test "a small link's whole report" with scenarios {
   })
 }
 
+// Nothing ever flips, so no tables beat the plain binary ones.
+test "columns widen for long codewords, and acceptable plain ones get no warning" with scenarios {
+  with_tool(() => {
+    input = small.replace("0.25, 0.125", "0, ".repeat(9) + "0").replace(`jump": 10`, `jump": 20`)
+    lines = run_command("--swaps 100 --worst 1", input).stdout.lines().map(line => "{line}")
+    expect lines[1] == "With plain binary codewords: 0"
+    expect lines[6..8] == ["level  pressure    codeword", "    0         0  0000000000"]
+    expect lines[12..14] == ["  received  felt", "0000000000     0"]
+    expect lines.last_items(2)
+      == ["sent  bit    received  felt  jump  cost", "   2    1  0000000000     0    20     8"]
+  })
+}
+
 test "the same tables as a C header" with scenarios {
   with_tool(() => {
     expect run_command("small.json --swaps 100 --c-header").stdout.ends_with("""

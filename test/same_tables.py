@@ -1,12 +1,10 @@
 #!/usr/bin/env python3
-# Checks that links which are too large for the Stet tests, and unlike those in load.py, still get
-# the output that they got before the program was tuned. Ties and odd costs make the quick judge give
-# up on some of them.
+# Checks that links which are unlike those in load.py still get the tables that they got before the
+# program was tuned. Ties and odd costs make the quick judge give up on some of them.
 import hashlib
 import itertools
-import json
-import os
-import subprocess
+
+from pinned import tables_for
 
 RATES = {
     "uneven": lambda bit: 0.002 * (1 + bit * 7 % 12),
@@ -23,20 +21,20 @@ COSTS = {
 # Levels, bits, the allowed jump and the swaps in a round.
 SIZES = [(4, 9, 0, 3000), (14, 6, 2, 20000), (32, 5, 16, 5000), (61, 9, 4, 3000), (200, 11, 16, 500)]
 
-# The start of the SHA-256 of the outputs for all the sizes.
+# The start of the SHA-256 of the tables for all the sizes.
 DIGESTS = {
-    ("uneven", "square"): "6d9656383cd0ad72",
-    ("uneven", "slight"): "7772e54dde94b826",
-    ("uneven", "scattered"): "815ccb53596f3bef",
-    ("equal", "square"): "e56ec71c241df8c7",
-    ("equal", "slight"): "211edd13db6a8fba",
-    ("equal", "scattered"): "1862de780b23804d",
-    ("clean", "square"): "dd3c0fdfb62d9fca",
-    ("clean", "slight"): "3da3455cedb4dc37",
-    ("clean", "scattered"): "f8b5e6e5a6d40699",
-    ("wild", "square"): "683e439e3b1e78a1",
-    ("wild", "slight"): "dd2fc40dcb7f9797",
-    ("wild", "scattered"): "0ef4fb6115007c74",
+    ("uneven", "square"): "f9b18dffaf60e165",
+    ("uneven", "slight"): "8ead5593bd24f814",
+    ("uneven", "scattered"): "d43028ab940e58a1",
+    ("equal", "square"): "a2c280780123f13c",
+    ("equal", "slight"): "d5311d1bf6149bca",
+    ("equal", "scattered"): "63ef8a31c744142b",
+    ("clean", "square"): "56dc9bcbdc65d350",
+    ("clean", "slight"): "79a020df893522f0",
+    ("clean", "scattered"): "bcd2b3df2a31d806",
+    ("wild", "square"): "9741ad7903ca341f",
+    ("wild", "slight"): "45e143386a842cd6",
+    ("wild", "scattered"): "99ed0e97abd181af",
 }
 
 
@@ -57,7 +55,6 @@ def make_link(count, bits, jump, rate, cost):
 for rates, costs in itertools.product(RATES, COSTS):
     outputs = hashlib.sha256()
     for count, bits, jump, swaps in SIZES:
-        link = json.dumps(make_link(count, bits, jump, RATES[rates], COSTS[costs])).encode()
-        command = [os.environ["PROGRAM"], "--rounds", "3", "--swaps", str(swaps)]
-        outputs.update(subprocess.check_output(command, input=link))
+        link = make_link(count, bits, jump, RATES[rates], COSTS[costs])
+        outputs.update(tables_for(link, ["--rounds", "3", "--swaps", str(swaps)]))
     assert outputs.hexdigest().startswith(DIGESTS[rates, costs]), (rates, costs)
