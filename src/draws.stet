@@ -35,6 +35,8 @@ pub inline fn Draws.below(edit self, n: Int) -> Int { @below_if(true, n) }
 
 // If the number isn't wanted, its draw is left for the next call.
 pub inline fn Draws.below_if(edit self, is_wanted: Bool, n: Int) -> Int {
+  claim if n > 0 { 0 <= result < n }
+
   if @ahead[@at] *% u64(n) < u64(n) and is_wanted { @skip_biased(u64(n)) }
   number = @ahead[@at].mul_high(u64(n))
   @at += Int(is_wanted)

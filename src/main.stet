@@ -36,6 +36,21 @@ fn report_error(exit_code: u8, message: Str) -> u8 {
 }
 
 fn main() -> u8 {
+  // The tables that are shown are those that the search returned, and none are if it found none.
+  claim before header.text(shown, tables) {
+    any search.run(searched, _) returned some(best) {
+      identical(shown, searched) and identical(tables, best)
+    }
+  }
+
+  claim before report.text(shown, tables, _) {
+    any search.run(searched, _) returned some(best) {
+      identical(shown, searched) and identical(tables, best)
+    }
+  }
+
+  claim before io.with_stdout(_) { search.run returned some(_) }
+
   options = cli.read<Options>("gentle") catch e { return cli.report(e) }
   given = read_link(options.file) catch e { return report_error(2, "{e}") }
   effort = Effort { rounds: options.rounds, swaps: options.swaps, seed: options.seed }

@@ -228,6 +228,9 @@ simd fn polish<J: Judge>(edit judge: J, swaps: Int, edit draws: Draws) -> List<P
 // Most useful swaps keep a level near its old codeword or near a similar level's, so those are
 // favored. But any swap can be picked.
 inline fn pick_swap(layout: Layout, edit draws: Draws) -> Swap {
+  // The lower bounds are only true of a swap that changes something.
+  claim layout.codewords.get(result.level) is some(own) and result.target != own
+
   draws.top_up()
   count = layout.codewords.size
   level = draws.below(count)
@@ -244,7 +247,12 @@ inline fn pick_swap(layout: Layout, edit draws: Draws) -> Swap {
 
   is_own = near == layout.codewords[level]
   leap = Int(is_own) * (1 + draws.below_if(is_own, (1 << layout.bits) - 1))
+  proof flipping_changes(near, leap)
   Swap { level, target: near ^ leap }
+}
+
+proof fn flipping_changes(word: Pattern, mask: Pattern) {
+  claim (word ^ mask == word) == (mask == 0)
 }
 
 // A temperature that falls by the same factor at each step.

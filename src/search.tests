@@ -132,3 +132,17 @@ test "with a bit to spare, one round finds tables, however small the jump" (seed
   link = Link { ..odd_link(edit rng, bits, count), allowed_jump: 0 }
   expect run(link, Effort { rounds: 1, swaps, seed }) is not none
 }
+
+test "a stage that the quick judge gives up on partway is repeated from its start" {
+  link = shaped_link(12, 6, 100, :uneven, :scattered)
+  all_views = Views.new(link)
+  var rng = random.new(1)
+  words = Start.gray.codewords(link, edit rng)
+  start = Layout.new(link, words)
+  var draws = Draws.new(rng), quick_draws = Draws.new(rng), full_draws = Draws.new(rng)
+  quick = QuickJudge.new(all_views, start)
+  expect Stage.annealing.run_with(quick, 3000, edit quick_draws) fails :unsuited
+  expect Stage.annealing.run(link, all_views, words, 3000, edit draws)
+    == Stage.annealing.run_with(Scorer.new(link, start), 3000, edit full_draws)
+  expect draws.float() == full_draws.float()
+}

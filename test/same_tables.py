@@ -3,6 +3,7 @@
 # program was tuned. Ties and odd costs make the quick judge give up on some of them.
 import hashlib
 import itertools
+import os
 
 from pinned import tables_for
 
@@ -58,3 +59,10 @@ for rates, costs in itertools.product(RATES, COSTS):
         link = make_link(count, bits, jump, RATES[rates], COSTS[costs])
         outputs.update(tables_for(link, ["--rounds", "3", "--swaps", str(swaps)]))
     assert outputs.hexdigest().startswith(DIGESTS[rates, costs]), (rates, costs)
+
+# The number of cores makes no difference.
+if hasattr(os, "sched_setaffinity"):
+    link = make_link(61, 9, 4, RATES["uneven"], COSTS["square"])
+    on_all_cores = tables_for(link, ["--swaps", "3000"])
+    os.sched_setaffinity(0, [min(os.sched_getaffinity(0))])
+    assert tables_for(link, ["--swaps", "3000"]) == on_all_cores
