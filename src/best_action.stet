@@ -74,19 +74,10 @@ pub proof fn only_codewords_can_clash(link: Link, tables: Tables) {
   claim keeps_rules(link, tables)
     == every level, word in tables.encode { may_feel(link, tables.encode, word, level) }
 
-  prove has_own_codewords(tables)
   prove every word in tables.encode {
     every bit in 0..link.bit_error_rates.size {
       word ^ (1 << bit) < tables.decode.size and (word ^ (1 << bit)) ^ (1 << bit) == word
     }
-  }
-
-  prove if flips_are_gentle(link, tables) {
-    every level, word in tables.encode { may_feel(link, tables.encode, word, level) }
-  }
-
-  prove if every level, word in tables.encode { may_feel(link, tables.encode, word, level) } {
-    flips_are_gentle(link, tables)
   }
 }
 

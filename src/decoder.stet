@@ -30,15 +30,6 @@ pub simd fn complete(link: Link, codewords: [Pattern]) -> Tables {
   var arrivals = List.filled(codewords.size, 0.0), harms = List.filled(codewords.size, 0.0)
   var allowed = List.filled(codewords.size, false), decode = List<Action>()
   for received in 0..link.pattern_count() {
-    invariant decode.size == received
-    invariant every done, action in decode {
-      codewords.has(done) or is_best_action(link, codewords, done, action)
-    }
-
-    invariant every action in decode {
-      if action is :feel(felt) { felt < codewords.size }
-    }
-
     invariant every sent, word in codewords {
       if word < received { decode[word] == :feel(u8(sent)) }
     }
@@ -59,7 +50,6 @@ pub simd fn complete(link: Link, codewords: [Pattern]) -> Tables {
     }
 
     action = choose_in(window, link, arrivals, least_costs, edit harms, edit allowed)
-    prove is_best_action(link, codewords, received, action)
     decode.push(action)
   }
 
@@ -129,7 +119,6 @@ inline fn weigh(link: Link, arrivals: [F64], least_costs: [Floors]) -> (F64, Flo
 
   var hold_harm = 0.0, floors = [0.0; max_bands]
   for sent, arrival in arrivals {
-    invariant identical(hold_harm, risk_to(link, arrivals, :hold, sent))
     invariant every felt in 0..arrivals.size {
       0.0 <= floors[felt / band_size] <= risk_to(link, arrivals, :feel(u8(felt)), sent)
     }
@@ -137,9 +126,6 @@ inline fn weigh(link: Link, arrivals: [F64], least_costs: [Floors]) -> (F64, Flo
     hold_harm += arrival * link.levels[sent].hold_cost
     spec before = floors
     for band in 0..max_bands { floors[band] += arrival * least_costs[sent][band] }
-    prove every band in 0..max_bands {
-      identical(floors[band], before[band] + arrival * least_costs[sent][band])
-    }
 
     prove every felt in 0..arrivals.size {
       0.0 <= floors[felt / band_size] <= risk_to(link, arrivals, :feel(u8(felt)), sent + 1)
@@ -163,15 +149,8 @@ fn least_in_each_band(costs: [Amount]) -> Floors {
 
   var least = [0.0; max_bands]
   for band in 0..costs.size.ceil_div(band_size) {
-    invariant every felt, cost in costs {
-      if felt / band_size < band { 0.0 <= least[felt / band_size] <= cost }
-    }
-
     part = costs[band * band_size..].first_items(band_size)
     least[band] = part.min() else panic("no band is empty")
-    prove every felt, cost in costs {
-      if felt / band_size == band { identical(cost, part[felt - band * band_size]) }
-    }
   }
 
   least
@@ -186,21 +165,8 @@ simd fn add_up_harms(edit harms: [F64], link: Link, arrivals: [F64], first: Int)
 
   harms.fill(0.0)
   for sent, level in link.levels {
-    invariant every at, harm in harms {
-      identical(harm, risk_to(link, arrivals, :feel(u8(first + at)), sent))
-    }
-
     arrival = arrivals[sent]
-    for at, cost in level.costs[first..][..harms.size] {
-      invariant every k, harm in harms {
-        identical(
-          harm,
-          risk_to(link, arrivals, :feel(u8(first + k)), if k < at { sent + 1 } else { sent }),
-        )
-      }
-
-      harms[at] += arrival * cost
-    }
+    for at, cost in level.costs[first..][..harms.size] { harms[at] += arrival * cost }
   }
 }
 

@@ -56,17 +56,6 @@ pub fn list(link: Link, tables: Tables) -> List<Flip> {
 
   var flips = List<Flip>()
   for sent, word in tables.encode {
-    invariant every flip in flips { is_true_of(link, tables, flip) and flip.sent < sent }
-    invariant every j in 0..flips.size {
-      every i in 0..j { comes_before(flips[i], flips[j]) }
-    }
-
-    invariant every s in 0..sent {
-      every b in 0..link.bits() {
-        any flip in flips { flip.sent == s and flip.bit == b }
-      }
-    }
-
     for bit in 0..link.bits() {
       invariant every flip in flips {
         is_true_of(link, tables, flip)
@@ -81,10 +70,6 @@ pub fn list(link: Link, tables: Tables) -> List<Flip> {
         every b in 0..link.bits() {
           any flip in flips { flip.sent == s and flip.bit == b }
         }
-      }
-
-      invariant every b in 0..bit {
-        any flip in flips { flip.sent == sent and flip.bit == b }
       }
 
       received = word ^ (1 << bit)

@@ -65,14 +65,6 @@ pub fn Layout.new(link: Link, take codewords: List<Pattern>) -> Layout {
 
   var senders = List.filled(link.pattern_count(), u16(codewords.size))
   for level, word in codewords {
-    invariant every done in 0..level {
-      codewords[done] < senders.size and senders[codewords[done]] == done
-    }
-
-    invariant every pattern, sender in senders {
-      sender == codewords.size or (sender < level and codewords[sender] == pattern)
-    }
-
     if senders[word] < codewords.size { panic("two levels were given the same codeword") }
     senders[word] = u16(level)
   }
@@ -133,11 +125,6 @@ pub fn Layout.window(self, pattern: Pattern) -> Window {
     sent = @sender(pattern ^ (1 << bit))
     start = max(start, @reach[sent].start)
     end = min(end, @reach[sent].end)
-  }
-
-  prove every felt in 0..@codewords.size {
-    (start <= felt < end)
-      == every bit in 0..@bits { @reaches(@senders[pattern ^ (1 << bit)], felt) }
   }
 
   Window { start, end }

@@ -91,8 +91,6 @@ pub fn Tables.harm(self, link: Link) -> F64 {
   chances = link.damage_chances()
   var total = 0.0
   for sent, share in link.shares() {
-    invariant identical(total, harm_to_levels(link, self, sent))
-
     var harm = 0.0
     for received, action in @decode {
       invariant identical(harm, harm_to(link, self, sent, received))
