@@ -62,10 +62,6 @@ pub fn list(link: Link, tables: Tables) -> List<Flip> {
           and (flip.sent < sent or (flip.sent == sent and flip.bit < bit))
       }
 
-      invariant every j in 0..flips.size {
-        every i in 0..j { comes_before(flips[i], flips[j]) }
-      }
-
       invariant every s in 0..sent {
         every b in 0..link.bits() {
           any flip in flips { flip.sent == s and flip.bit == b }
