@@ -56,24 +56,47 @@ to twice as long.
 | 256 | 12 | the default | 1.4 s | 7.8 MB |
 
 ## What's proved
-- Tables are checked on every run before they're accepted, and only accepted ones reach the code that
-  prints them. The check is proved to pass exactly when every level has its own codeword, each
-  codeword decodes to its own level, and every single flip is either held or felt within the allowed
-  jump.
-- The best accepted tables are only ever replaced by ones with a lower harm, and acceptable tables
-  are only passed over for ones whose harm is no higher. The formula for harm is only tested.
-- Given each action's harm and which levels are allowed, a pattern is held exactly when no allowed
-  level does less harm, and otherwise gets an allowed level that does least. Working out those harms
-  and levels, and leaving out beforehand the levels that can't beat holding, is only tested.
+Each of these holds for every link, on any run that finishes. Overflow and indexes are checked at run
+time, and it isn't proved that a run never panics.
+
+- **The rules.** Tables are checked on every run before they're accepted, and only those that the
+  search returned reach the code that prints them. The check is proved to pass exactly when every
+  level has its own codeword, each codeword decodes to its own level, and every single flip is either
+  held or felt within the allowed jump.
+- **The cheapest tables win.** The best accepted tables are only ever replaced by cheaper ones. If
+  plain binary codewords or any round's tables are acceptable, the search returns tables, and they
+  cost no more than any acceptable ones among those. More rounds never give costlier tables. Nothing
+  is proved about how good a round's codewords are.
+- **Harm.** The harm that goes with the tables is theirs: the sum, over every level and every pattern,
+  of the level's share of the samples, the chance of that damage and the cost of what's then felt
+  (src/harm_formula.stet). It's never negative or NaN, and never less than any one outcome adds. For
+  acceptable tables it's 0 if no bit ever flips.
+- **Holds.** In the tables that are returned, and in the plain binary ones, a spare pattern is held
+  exactly when no level that the jump allows would do less harm there. Otherwise it gets the allowed
+  level that does least, or the lightest of those that tie (src/best_action.stet). Such tables are
+  acceptable unless two codewords are themselves one flip and too big a jump apart.
+- **The worst flips.** Each one that's listed is a true, uncorrected flip of the tables, with its true
+  jump and cost. They're ranked by cost, jump, level and bit, with no repeats, and an uncorrected flip
+  is only left out if the list is full of ones that rank above it.
+- **Swaps.** A swap moves at most two levels, and leaves each level its own codeword.
+
+Harms in these proofs are 64-bit floats that are added up in a fixed order. So two actions or tables
+whose exact harms differ only by rounding may be ranked either way. The proofs start from the link
+once it's been read, and end before anything is turned into text.
 
 ## What's only tested
 - Incremental scores agree with scoring afresh, apart from rounding, and no swap adds less harm than
-  its lower bounds.
-- The fast search and decoder give exactly the tables of the plain ones, which are kept in the tests.
-  That rests on an estimated margin for rounding, and on 64-bit hashes of layouts not colliding. If
-  either failed, the search would take another path, and its tables would still be checked.
-- On a set of small links, the search finds the same least harm as trying every assignment.
-- Reading the input, ranking the flips and printing. test/audit.py recomputes what the built program's
-  reports say, with its own arithmetic, on random links and one of the largest size.
-
-Overflow and indexes are checked at run time.
+  its lower bounds. That's tested on random links of up to 12 bits, and for the sketch, on a few with
+  256 levels.
+- The fast search gives exactly the tables of the plain one, which is kept in the tests, on links of up
+  to 12 bits. That rests on an estimated margin for rounding, and on 64-bit hashes of layouts not
+  colliding. If either failed, the search would take another path, and all that's proved above would
+  still hold. Longer searches are compared with digests of the tables that were found before the
+  program was tuned (test/load.py and test/same_tables.py).
+- On a set of small links, the search finds the same least harm as trying every assignment. With a bit
+  to spare it finds tables, however small the jump. The number of cores doesn't change them.
+- The formula for harm agrees with following each word through the link a bit at a time, and choosing
+  each pattern's best action gives the least harm for the table as a whole.
+- Reading the input, the summary's largest jump and counts of flips, and printing. test/audit.py
+  recomputes every number in the built program's reports and headers, with its own arithmetic, on
+  random links and one of the largest size.
