@@ -146,3 +146,23 @@ test "a stage that the quick judge gives up on partway is repeated from its star
     == Stage.annealing.run_with(Scorer.new(link, start), 3000, edit full_draws)
   expect draws.float() == full_draws.float()
 }
+
+// A team's way to say that these sensations should never happen.
+fn with_huge_costs(take link: Link, beyond: Int) -> Link {
+  for sent in 0..link.levels.size {
+    for felt in 0..link.levels.size {
+      if (felt - sent).abs() > beyond { link.levels[sent].costs[felt] = 1e18 }
+    }
+  }
+
+  link
+}
+
+test "swaps don't make the tables costlier, even where rounding swamps their scores" {
+  link = each(
+    with_huge_costs(even_link(16, [0.0, 0.0, 0.0, 0.01, 0.02, 0.03, 0.01], 30), beyond: 8),
+    even_link(2, [1e-9; 7], 10),
+  )
+  expect least_found(link, Effort { rounds: 4, swaps: 2000, seed: 1 })
+    <= least_found(link, Effort { rounds: 4, swaps: 0, seed: 1 })
+}
