@@ -12,7 +12,7 @@ import ./layout { Layout, Swap }
 import ./link { Link, Pattern }
 import ./scorer { Scorer }
 import ./starts { Start }
-import ./tables { Tables }
+import ./tables { Tables, expected_harm, keeps_rules }
 import ./views { Views }
 
 // Each round's tables stay in memory until its batch has been offered.
@@ -37,7 +37,12 @@ pub fn run(link: Link, effort: Effort) -> Scored? {
     is_no_worse(link, result, propose(link, Views.new(link), effort.swaps, effort.seed, round))
   }
 
-  // It returns one of those.
+  // So it does if a round began with acceptable tables, however far rounding misled its swaps.
+  claim every round in 0..Int(effort.rounds) {
+    if begin_round(link, effort.seed, round) returns (start, _) { is_no_worse(link, result, start) }
+  }
+
+  // It returns the plain binary tables or a round's.
   claim if result is some(found) {
     found.tables == plain_binary(link) or any round in 0..Int(effort.rounds) {
       found.tables == propose(link, Views.new(link), effort.swaps, effort.seed, round)
@@ -59,6 +64,12 @@ pub fn run(link: Link, effort: Effort) -> Scored? {
       is_no_worse(link, best.kept, propose(link, all_views, effort.swaps, effort.seed, round))
     }
 
+    invariant every round in 0..first {
+      if begin_round(link, effort.seed, round) returns (start, _) {
+        is_no_worse(link, best.kept, start)
+      }
+    }
+
     invariant if best.kept is some(found) {
       found.tables == plain_binary(link) or any round in 0..first {
         found.tables == propose(link, all_views, effort.swaps, effort.seed, round)
@@ -75,6 +86,12 @@ pub fn run(link: Link, effort: Effort) -> Scored? {
         proposals[round - first],
         propose(link, all_views, effort.swaps, effort.seed, round),
       )
+    }
+
+    prove every round in first..first + count {
+      if begin_round(link, effort.seed, round) returns (start, _) {
+        loses_nothing(link, start, proposals[round - first])
+      }
     }
 
     offer_all(edit best, link, proposals)
@@ -114,13 +131,26 @@ fn offer_all(edit best: Best, link: Link, proposals: [Tables]) {
 
 // A round has its own random numbers, so its result doesn't depend on the number of rounds or
 // cores.
+fn begin_round(link: Link, seed: Int, round: Int) -> (Tables, random.Rng) {
+  var rng = random.stream(seed, round)
+  codewords = Start.all[round % Start.all.size].codewords(link, edit rng)
+  (decoder.complete(link, codewords), rng)
+}
+
+// Whether `after` is acceptable and no costlier than `before`, if that was acceptable.
+spec fn loses_nothing(link: Link, before: Tables, after: Tables) -> Bool {
+  if keeps_rules(link, before) {
+    keeps_rules(link, after) and expected_harm(link, after) <= expected_harm(link, before)
+  }
+}
+
 fn propose(link: Link, all_views: Views, swaps: Int, seed: Int, round: Int) -> Tables {
   claim has_best_actions(link, result)
+  claim loses_nothing(link, begin_round(link, seed, round).0, result)
 
-  var rng = random.stream(seed, round)
-  start = Start.all[round % Start.all.size].codewords(link, edit rng)
+  (start, rng) = begin_round(link, seed, round)
   var draws = Draws.new(rng)
-  (relieved, strain) = relieve_strain(Layout.new(link, start), swaps, edit draws)
+  (relieved, strain) = relieve_strain(Layout.new(link, start.encode), swaps, edit draws)
   if strain > 0 { return decoder.complete(link, relieved) }
   rough = Stage.annealing.run(link, all_views, relieved, swaps, edit draws)
   decoder.complete(link, Stage.polishing.run(link, all_views, rough, swaps / 8, edit draws))
