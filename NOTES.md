@@ -18,7 +18,8 @@
 2. A codeword that arrives undamaged is felt as exactly the level that was sent.
 3. No single flipped bit is felt as a level further from the one sent than the allowed jump. If no
    such table is found, none is printed.
-4. The search never replaces its best accepted table with a costlier one.
+4. The search never replaces its best accepted table with a costlier one, and a round that begins
+   with acceptable tables never ends with costlier ones.
 5. A pattern that isn't a codeword is marked "hold" exactly when no level that the jump allows would
    do less harm. Otherwise it decodes to the allowed level that does least.
 6. The expected harm and the worst flips that are printed are those of the printed tables.

@@ -64,9 +64,9 @@ time, and it isn't proved that a run never panics.
   level has its own codeword, each codeword decodes to its own level, and every single flip is either
   held or felt within the allowed jump.
 - **The cheapest tables win.** The best accepted tables are only ever replaced by cheaper ones. If
-  plain binary codewords or any round's tables are acceptable, the search returns tables, and they
-  cost no more than any acceptable ones among those. More rounds never give costlier tables. Nothing
-  is proved about how good a round's codewords are.
+  plain binary codewords are acceptable, or the tables that any round begins or ends with, the search
+  returns tables that cost no more. More rounds never give costlier tables. It isn't proved that a
+  round's swaps gain anything, or that it ends with the best codewords that it passed through.
 - **Harm.** The harm that goes with the tables is theirs: the sum, over every level and every pattern,
   of the level's share of the samples, the chance of that damage and the cost of what's then felt
   (src/harm_formula.stet). It's never negative or NaN, and never less than any one outcome adds. For
@@ -91,8 +91,8 @@ once it's been read, and end before anything is turned into text.
 - The fast search gives exactly the tables of the plain one, which is kept in the tests, on links of up
   to 12 bits. That rests on an estimated margin for rounding, and on 64-bit hashes of layouts not
   colliding. If either failed, the search would take another path, and all that's proved above would
-  still hold. Longer searches are compared with digests of the tables that were found before the
-  program was tuned (test/load.py and test/same_tables.py).
+  still hold. Longer searches are compared with digests of the tables that the full scorer finds by
+  itself (test/load.py and test/same_tables.py).
 - On a set of small links, the search finds the same least harm as trying every assignment. With a bit
   to spare it finds tables, however small the jump. The number of cores doesn't change them.
 - The formula for harm agrees with following each word through the link a bit at a time, and choosing

@@ -1,4 +1,4 @@
-// One round of the search as it was before it was tuned, for search.tests to compare with.
+// One round of the search with none of its shortcuts, for search.tests to compare with.
 import random
 import ./decoder
 import ./layout { Layout, Swap }
@@ -13,8 +13,15 @@ pub fn propose(link: Link, effort: Effort, round: Int) -> Tables {
   var layout = Layout.new(link, Start.all[round % Start.all.size].codewords(link, edit rng))
   relieve_strain(edit layout, effort.swaps, edit rng)
   if layout.strain > 0 { return decoder.complete(link, layout.codewords) }
-  rough = Layout.new(link, lower_harm(link, layout, effort.swaps, edit rng))
-  decoder.complete(link, polish(link, rough, effort.swaps / 8, edit rng))
+  annealed = lower_harm(link, layout, effort.swaps, edit rng)
+  rough = cheaper(link, layout.codewords, annealed)
+  polished = polish(link, Layout.new(link, rough), effort.swaps / 8, edit rng)
+  decoder.complete(link, cheaper(link, rough, polished))
+}
+
+fn cheaper(link: Link, before: [Pattern], after: [Pattern]) -> List<Pattern> {
+  harms = [before, after].map(words => decoder.complete(link, words).harm(link))
+  if harms[0] < harms[1] { before } else { after }
 }
 
 fn relieve_strain(edit layout: Layout, swaps: Int, edit rng: random.Rng) {

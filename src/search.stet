@@ -150,13 +150,35 @@ fn propose(link: Link, all_views: Views, swaps: Int, seed: Int, round: Int) -> T
 
   (start, rng) = begin_round(link, seed, round)
   var draws = Draws.new(rng)
-  (relieved, strain) = relieve_strain(Layout.new(link, start.encode), swaps, edit draws)
-  if strain > 0 { return decoder.complete(link, relieved) }
-  rough = Stage.annealing.run(link, all_views, relieved, swaps, edit draws)
-  decoder.complete(link, Stage.polishing.run(link, all_views, rough, swaps / 8, edit draws))
+  relieved = if start.is_acceptable(link) {
+    start
+  } else {
+    decoder.complete(link, relieve_strain(Layout.new(link, start.encode), swaps, edit draws))
+  }
+
+  if not relieved.is_acceptable(link) { return relieved }
+  rough = Stage.annealing.improve(link, all_views, relieved, swaps, edit draws)
+  Stage.polishing.improve(link, all_views, rough, swaps / 8, edit draws)
 }
 
 type Stage = annealing | polishing
+
+// A huge risk that comes and goes can leave the incremental scores meaningless, so what they lead
+// to is scored afresh before it's kept.
+fn Stage.improve(
+  self,
+  link: Link,
+  all_views: Views,
+  before: Tables,
+  swaps: Int,
+  edit draws: Draws,
+) -> Tables {
+  proved require keeps_rules(link, before) and has_best_actions(link, before)
+  claim loses_nothing(link, before, result) and has_best_actions(link, result)
+
+  after = decoder.complete(link, @run(link, all_views, before.encode, swaps, edit draws))
+  if after.is_acceptable(link) and after.harm(link) <= before.harm(link) { after } else { before }
+}
 
 // The codewords, and the random numbers that are left, are the same whichever judge finishes.
 fn Stage.run(
@@ -183,8 +205,8 @@ fn Stage.run_with<J: Judge>(self, take judge: J, swaps: Int, edit draws: Draws) 
   }
 }
 
-// Returns the codewords that it ends with, and any strain that's left.
-simd fn relieve_strain(take layout: Layout, swaps: Int, edit draws: Draws) -> (List<Pattern>, Int) {
+// Returns the codewords that it ends with, which may still have strain.
+simd fn relieve_strain(take layout: Layout, swaps: Int, edit draws: Draws) -> List<Pattern> {
   var schedule = Schedule.new(1.0, 0.1, swaps)
   for _ in 0..swaps {
     if layout.strain == 0 { break }
@@ -194,7 +216,7 @@ simd fn relieve_strain(take layout: Layout, swaps: Int, edit draws: Draws) -> (L
     }
   }
 
-  (layout.codewords, layout.strain)
+  layout.codewords
 }
 
 // Returns the least harmful codewords without strain that it passes through.
