@@ -166,3 +166,10 @@ test "swaps don't make the tables costlier, even where rounding swamps their sco
   expect least_found(link, Effort { rounds: 4, swaps: 2000, seed: 1 })
     <= least_found(link, Effort { rounds: 4, swaps: 0, seed: 1 })
 }
+
+// Trying this many swaps would take far longer than a test may.
+const endless = Effort { rounds: 1, swaps: u32.max_value(), seed: 1 }
+
+test "a link on which no error was measured needs no swaps" {
+  expect run(even_link(8, [0.0; 6], 10), endless)?.harm == 0.0
+}
