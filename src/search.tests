@@ -173,3 +173,22 @@ const endless = Effort { rounds: 1, swaps: u32.max_value(), seed: 1 }
 test "a link on which no error was measured needs no swaps" {
   expect run(even_link(8, [0.0; 6], 10), endless)?.harm == 0.0
 }
+
+type Harmless = no_errors | no_costs | one_level
+
+test "harmless tables get no swaps, whatever makes them so" (seed: u32, cause: Harmless) {
+  var rng = random.new(seed)
+  bits = rng.between(1, 9)
+  count = if cause is :one_level { 1 } else { rng.between(1, min(1 << (bits - 1), 20)) }
+  var link = odd_link(edit rng, bits, count)
+  match cause {
+    :no_errors => link.bit_error_rates.fill(0.0)
+    :no_costs => for sent in 0..count {
+      link.levels[sent].costs.fill(0.0)
+      link.levels[sent].hold_cost = 0.0
+    }
+    :one_level => {}
+  }
+
+  expect run(link, endless)?.harm == 0.0
+}
