@@ -12,16 +12,21 @@ pub fn propose(link: Link, effort: Effort, round: Int) -> Tables {
   var rng = random.stream(effort.seed, round)
   var layout = Layout.new(link, Start.all[round % Start.all.size].codewords(link, edit rng))
   relieve_strain(edit layout, effort.swaps, edit rng)
-  if layout.strain > 0 { return decoder.complete(link, layout.codewords) }
+  if layout.strain > 0 or harm_of(link, layout.codewords) == 0.0 {
+    return decoder.complete(link, layout.codewords)
+  }
+
   annealed = lower_harm(link, layout, effort.swaps, edit rng)
   rough = cheaper(link, layout.codewords, annealed)
+  if harm_of(link, rough) == 0.0 { return decoder.complete(link, rough) }
   polished = polish(link, Layout.new(link, rough), effort.swaps / 8, edit rng)
   decoder.complete(link, cheaper(link, rough, polished))
 }
 
+fn harm_of(link: Link, words: [Pattern]) -> F64 { decoder.complete(link, words).harm(link) }
+
 fn cheaper(link: Link, before: [Pattern], after: [Pattern]) -> List<Pattern> {
-  harms = [before, after].map(words => decoder.complete(link, words).harm(link))
-  if harms[0] < harms[1] { before } else { after }
+  if harm_of(link, before) < harm_of(link, after) { before } else { after }
 }
 
 fn relieve_strain(edit layout: Layout, swaps: Int, edit rng: random.Rng) {

@@ -176,8 +176,10 @@ fn Stage.improve(
   proved require keeps_rules(link, before) and has_best_actions(link, before)
   claim loses_nothing(link, before, result) and has_best_actions(link, result)
 
+  harm = before.harm(link)
+  if harm == 0.0 { return before }
   after = decoder.complete(link, @run(link, all_views, before.encode, swaps, edit draws))
-  if after.is_acceptable(link) and after.harm(link) <= before.harm(link) { after } else { before }
+  if after.is_acceptable(link) and after.harm(link) <= harm { after } else { before }
 }
 
 // The codewords, and the random numbers that are left, are the same whichever judge finishes.

@@ -33,9 +33,9 @@ DIGESTS = {
     ("clean", "square"): "56dc9bcbdc65d350",
     ("clean", "slight"): "79a020df893522f0",
     ("clean", "scattered"): "bcd2b3df2a31d806",
-    ("wild", "square"): "9741ad7903ca341f",
-    ("wild", "slight"): "45e143386a842cd6",
-    ("wild", "scattered"): "99ed0e97abd181af",
+    ("wild", "square"): "a5c2c32a305032a1",
+    ("wild", "slight"): "d436f8852fc9a6dd",
+    ("wild", "scattered"): "5a379ab10a2e9185",
 }
 
 
