@@ -6,7 +6,15 @@
   squeezed harder. A jump that equals the limit is allowed.
 - **Is a hold a jump?** Not here, since the wearer goes on feeling what they felt. But if the real
   pressure moved just then, the held level can be further from it than the allowed jump. That harm
-  is counted by the hold's cost, and isn't limited. Nor is a run of holds.
+  is counted by the hold's cost, and isn't limited. Nor is a run of holds. In the example, one flip
+  can hold a pressure of 0 when 100 was sent, though the report's largest jump is 40. Limiting that
+  would need the most that the pressure can move between samples.
+- **What's held on the first sample?** There's no previous level, and the tables leave that to the
+  firmware.
+- **Should a huge cost be refused?** Costs up to 1e100 are accepted, but one that's 10^15 times the
+  rest blinds the swaps. On one link, 1e18 for "never" left 37 times the harm that 1e6 did. The rules
+  below still hold. The alternatives are to refuse or warn of such a spread, or to rescore more
+  slowly there.
 - **What does a hold cost?** That depends on how the signal moves, which frequencies don't tell. A
   stale sensation is taken as one more wrong sensation, so the team gives its cost for each level.
 - **How tiny is a table?** A codeword has at most 12 bits, and there are at most 256 levels.
@@ -25,7 +33,8 @@
 6. The expected harm and the worst flips that are printed are those of the printed tables.
 
 ## Other rules
-- When actions tie for a pattern, holding wins, and then the lighter level.
+- When actions tie for a pattern, holding wins, and then the lighter level. Their harms are compared
+  as floats, so rounding can break what's a tie on paper.
 - The allowed jump also covers bits whose error rate is 0, and levels whose frequency is 0.
 - Several flips in one sample count toward expected harm, but their jump isn't limited.
 - The worst flips are ranked by cost, then by jump, and then by level and bit. How likely they are

@@ -35,15 +35,19 @@ The input is JSON, from a file or standard input, as in [examples/fingertip.json
 ## The search
 Each round swaps codewords by simulated annealing, with every spare pattern given its best action.
 A swap is rescored from the few terms that it changes (src/scorer.stet). The search can miss the best
-tables, and with no spare bit it can miss acceptable ones, so more rounds and swaps may help. Rounding
-also hides gains below about 10^-15 of the largest cost from it.
+tables, and with no spare bit it can miss acceptable ones, so more rounds and swaps may help.
+
+Rounding hides gains below about 10^-15 of the largest cost from the search, with no warning. So to
+mark a sensation as never wanted, give it about a million times the usual cost. With 1e18, the swaps
+may gain nothing, and leave many times the harm that they could have.
 
 For speed, most swaps are refused from a lower bound, and the rest are rescored from a sketch that has
 eight risks for each pattern (src/sketch.stet). If rounding could tip a decision, as when two layouts
 tie, that stage of the round is repeated with the full scorer, so the tables come out the same
-(src/judge.stet). The full scorer also takes over if there are many levels, and either holding costs
-far more than being three levels out, or costs don't grow with distance. It's 5 to 20 times slower,
-and needs up to 70 MB.
+(src/judge.stet). That's common on a very clean link, or if some levels are very rare. The full scorer
+also takes over if there are many levels, and either holding costs far more than being three levels
+out, or costs don't grow with distance. It's 5 to 100 times slower, so the largest link can take over
+two minutes, and it needs up to 70 MB.
 
 These times are for the links in test/load.py, on four cores with AVX-512. With only AVX2, they're up
 to twice as long.
