@@ -57,6 +57,7 @@ pub fn list(link: Link, tables: Tables) -> List<Flip> {
   var flips = List<Flip>()
   for sent, word in tables.encode {
     for bit in 0..link.bits() {
+      // The flips so far all come before this one, so pushing it keeps them in order.
       invariant every flip in flips {
         is_true_of(link, tables, flip)
           and (flip.sent < sent or (flip.sent == sent and flip.bit < bit))
