@@ -4,7 +4,7 @@ import ./samples {
   any_codewords, any_start, either_link, even_link, near_swap, odd_link, shaped_link, wide_link,
 }
 
-test "a quick judge decides as the Scorer does, and stays well inside its margin" (seed: u32) {
+fn compare_judges(seed: u32) {
   var rng = random.new(seed)
   bits = rng.between(3, 5)
   link = either_link(edit rng, bits)
@@ -16,11 +16,25 @@ test "a quick judge decides as the Scorer does, and stays well inside its margin
     level = rng.below(link.levels.size)
     swap = Swap { level, target: full.layout.codewords[level] ^ rng.between(1, (1 << bits) - 1) }
     limit = full.harm * (1.0 + 0.1 * rng.float()) + 1e-9
-    expect (not quick.rules_out(swap, limit) and quick.decide(swap, limit))
-      == full.try_swap(swap, limit)
+    is_made = makes(edit quick, swap, limit) catch :too_close {
+      // It may only give up on a swap that really lands at the limit.
+      _ = full.try_swap(swap, F64.infinity())
+      expect (full.harm - limit).abs() <= 1.5 * quick.margin()
+      return
+    }
+
+    expect is_made == full.try_swap(swap, limit)
     expect quick.current_layout() == full.layout
     expect (quick.current_harm() - full.harm).abs() <= quick.margin() / 2.0
   }
+}
+
+test "a quick judge decides as the Scorer does, and stays well inside its margin" (seed: u32) {
+  compare_judges(seed)
+}
+
+test "the judges agree where rates of 1e-6 and 0.001 put a swap at a limit of 1e-9" {
+  compare_judges(3020862384)
 }
 
 test "it gives up on a swap that's exactly at the limit" {
