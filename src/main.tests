@@ -126,3 +126,104 @@ test "a reader that goes away ends the tool with 141" with scenarios {
     expect process.wait_for_exit(1m) == 141
   })
 }
+
+fn warning(largest: Str, smallest: Str) -> Text {
+  "gentle: warning: the largest cost ({largest}) is over 1e12 times the smallest ({smallest}), "
+    + "so the search may miss better tables. For a sensation that's never wanted, "
+    + "give about a million times the usual cost\n"
+}
+
+const steep = """
+  \{"allowed_jump": 10, "bit_error_rates": [0.01, 0.02], "levels": [
+    \{"pressure": 0, "frequency": 3, "hold_cost": 1, "costs": [0, 4]},
+    \{"pressure": 10, "frequency": 1, "hold_cost": 2, "costs": [1e12, 0]}]}
+  """
+
+fn steep_report(least_cost: Str) -> Text {
+  """
+    Expected harm per sample: 5e+07
+    With plain binary codewords: 2.45e+09
+    Largest jump from a single flip: 0 of the 10 allowed
+    Single flips: 0 corrected, 4 held, 0 felt as another level
+
+    Encode
+    level  pressure  codeword
+        0         0        11
+        1        10        00
+
+    Decode
+    received  felt
+          00     1
+          01  hold
+          10  hold
+          11     0
+
+    Worst single flips
+    sent  bit  received  felt  jump  cost
+       1    0        01  hold     -     2
+       1    1        10  hold     -     2
+       0    0        10  hold     -  {least_cost.pad_start(4)}
+       0    1        01  hold     -  {least_cost.pad_start(4)}
+
+    """
+}
+
+test "costs that are over 1e12 times apart get a warning, and the usual report" with scenarios {
+  with_tool(() => {
+    expect run_command("--swaps 100", input: steep) == CommandResult { stdout: steep_report("1") }
+    expect run_command("--swaps 100", input: steep.replace(`cost": 1`, `cost": 0.5`))
+      == CommandResult {
+        stdout: steep_report("0.5"),
+        stderr: warning("1e+12, in level 1", "0.5, in level 0"),
+      }
+  })
+}
+
+test "a level that's never sent counts toward the warning, and a cost of 0 doesn't" with scenarios {
+  input = """
+    \{"allowed_jump": 10, "bit_error_rates": [0.01, 0.02], "levels": [
+      \{"pressure": 0, "frequency": 3, "hold_cost": 0, "costs": [0, 4]},
+      \{"pressure": 10, "frequency": 0, "hold_cost": 5e15, "costs": [4, 0]}]}
+    """
+
+  with_tool(() => {
+    result = run_command("--swaps 100", input)
+    expect result.stderr == warning("5e+15, in level 1", "4, in level 0")
+    expect result.exit_code == 0 and result.stdout.starts_with("Expected harm per sample: 0.0008\n")
+  })
+}
+
+test "costs that are all 0 get no warning" with scenarios {
+  input = """
+    \{"allowed_jump": 0, "bit_error_rates": [0.01], "levels": [
+      \{"pressure": 0, "frequency": 1, "hold_cost": 0, "costs": [0]}]}
+    """
+
+  with_tool(() => {
+    result = run_command("", input)
+    expect result.stderr == ""
+    expect result.exit_code == 0 and result.stdout.starts_with("Expected harm per sample: 0\n")
+  })
+}
+
+test "the warning comes before no tables are found, and not for refused input" with scenarios {
+  input = """
+    \{"allowed_jump": 5, "bit_error_rates": [0.01], "levels": [
+      \{"pressure": 0, "frequency": 1, "hold_cost": 2, "costs": [0, 1e18]},
+      \{"pressure": 10, "frequency": 1, "hold_cost": 1, "costs": [3, 0]}]}
+    """
+
+  with_tool(() => {
+    expect run_command("--swaps 100", input) == CommandResult {
+      exit_code: 1,
+      stderr: warning("1e+18, in level 0", "1, in level 1")
+        + "gentle: found no tables that keep every single flip within a jump of 5. "
+        + "Search longer, allow a larger jump, or use 2 bits, which can keep any jump\n",
+    }
+
+    expect run_command("", input: input.replace("0.01", "2")) == CommandResult {
+      exit_code: 2,
+      stderr: "gentle: \"bit_error_rates[0]\": must be from 0 to 1\n",
+    }
+  })
+}
