@@ -7,6 +7,7 @@ import ./header
 import ./link { Link }
 import ./report
 import ./search { Effort }
+import ./spread { is_too_wide }
 
 type Rounds = u16 where it >= 1
 
@@ -50,6 +51,14 @@ fn main() -> u8 {
   }
 
   claim before io.with_stdout(_) { search.run returned some(_) }
+
+  // Costs that are too far apart get one warning, before the search. No other input gets one.
+  claim before search.run(searched, _) { io.print_error called == is_too_wide(searched) }
+  claim before io.print_error(_) {
+    any read_link returned given { is_too_wide(given) }
+  }
+
+  claim io.print_error.calls.size <= 1
 
   options = cli.read<Options>("gentle") catch e { return cli.report(e) }
   given = read_link(options.file) catch e { return report_error(2, "{e}") }

@@ -1,4 +1,6 @@
 // These tests run the real main on a simulated machine.
+import printf
+import random
 import server/scenarios { CommandResult, run_command, start_command }
 
 const fingertip: [u8] = embed "../examples/fingertip.json"
@@ -225,5 +227,66 @@ test "the warning comes before no tables are found, and not for refused input" w
       exit_code: 2,
       stderr: "gentle: \"bit_error_rates[0]\": must be from 0 to 1\n",
     }
+  })
+}
+
+// A cost as it's written, so that comparing two needs no floats. The digits are 0, or 100 to 999.
+data Written { exponent: Int, digits: Int }
+
+Written is Ordered
+
+fn Written.text(self) -> Text { "{@digits}e{@exponent}" }
+
+fn Written.printed(self) -> Text {
+  printf.format_double(@text().to_float() else panic("it's a number"), 'g', 6)
+}
+
+// Returns each level's costs and then its hold's. Zeros, ties and spreads near 1e12 are common.
+fn draw_costs(edit rng: random.Rng, count: Int) -> List<List<Written>> {
+  exponent = rng.between(-300, 84)
+  digits = rng.between(100, 998)
+  List.filled_by(count, sent => List.filled_by(count + 1, felt => Written {
+    exponent: exponent + [0, 0, 0, 1, 11, 12, 12, 12, 13][rng.below(9)],
+    digits: if felt == sent { 0 } else { [0, digits, digits, digits + 1][rng.below(4)] },
+  }))
+}
+
+fn expected_warning(rows: [List<Written>]) -> Text {
+  costs = rows.flat_map(row => row.filter(cost => cost.digits > 0)).sorted()
+  smallest = costs.first() else return ""
+  largest = costs[costs.size - 1]
+  if largest <= Written { ..smallest, exponent: smallest.exponent + 12 } { return "" }
+
+  named = [largest, smallest].map(cost => {
+    "{cost.printed()}, in level {rows.find_where(row => row.has(cost)) else panic("it's in a row")}"
+  })
+
+  warning(named[0], named[1])
+}
+
+test "any costs get just the warning that's due, and the search's tables" (seed: Int)
+    with scenarios {
+  var rng = random.new(seed)
+  count = rng.between(1, 4)
+  rows = draw_costs(edit rng, count)
+  levels = List.filled_by(count, id => {
+    costs = rows[id].map(cost => cost.text())
+    "\{\"pressure\": {id}, \"frequency\": {rng.below(2) + Int(id == 0)}, "
+      + "\"costs\": [{costs[..count].join(", ")}], \"hold_cost\": {costs[count]}}"
+  })
+
+  input =
+    `{"allowed_jump": 3, "bit_error_rates": [0.01, 0.2], "levels": [` + levels.join(", ") + "]}"
+  given = link.parse(input)
+  found = search.run(given, Effort { rounds: 1, swaps: 10, seed: 1 }) else panic("any jump will do")
+  (option, stdout) = if rng.chance(0.5) {
+    ("--c-header", header.text(given, found))
+  } else {
+    ("--worst 3", report.text(given, found, 3))
+  }
+
+  with_tool(() => {
+    expect run_command("--rounds 1 --swaps 10 {option}", input)
+      == CommandResult { stdout, stderr: expected_warning(rows) }
   })
 }
