@@ -11,10 +11,6 @@
   would need the most that the pressure can move between samples.
 - **What's held on the first sample?** There's no previous level, and the tables leave that to the
   firmware.
-- **Should a huge cost be refused?** Costs up to 1e100 are accepted, but one that's 10^15 times the
-  rest blinds the swaps. On one link, 1e18 for "never" left 37 times the harm that 1e6 did. The rules
-  below still hold. The alternatives are to refuse or warn of such a spread, or to rescore more
-  slowly there.
 - **What does a hold cost?** That depends on how the signal moves, which frequencies don't tell. A
   stale sensation is taken as one more wrong sensation, so the team gives its cost for each level.
 - **How tiny is a table?** A codeword has at most 12 bits, and there are at most 256 levels.
@@ -31,6 +27,9 @@
 5. A pattern that isn't a codeword is marked "hold" exactly when no level that the jump allows would
    do less harm. Otherwise it decodes to the allowed level that does least.
 6. The expected harm and the worst flips that are printed are those of the printed tables.
+7. A team is warned exactly when its largest cost is over 1e12 times its smallest one above 0. Every
+   level's `costs` and `hold_cost` count, even if its frequency is 0.
+8. A warning never changes the tables, standard output or the exit code, even if it can't be written.
 
 ## Other rules
 - When actions tie for a pattern, holding wins, and then the lighter level. Their harms are compared
@@ -44,5 +43,9 @@
 - With one more bit than the levels need, tables are always found, however small the allowed jump.
 - The same input and options give the same output, and more rounds never give costlier tables.
 - Patterns are printed with bit 0 on the right.
+- The warning is given once, before the search, with or without `--c-header`. Input that's refused gets
+  only its error. If several levels have the largest or the smallest cost, it names the lightest.
+- "1e12 times" goes by a cost's decimal digits, so 2.01 and 2.01e12 get no warning. Digits that a 64-bit
+  float can't keep, usually those past the 15th, may not count.
 - Unknown fields are refused. Pressures and the jump are below 2^32, and costs and frequencies are
   from 0 to 1e100.

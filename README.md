@@ -37,9 +37,11 @@ Each round swaps codewords by simulated annealing, with every spare pattern give
 A swap is rescored from the few terms that it changes (src/scorer.stet). The search can miss the best
 tables, and with no spare bit it can miss acceptable ones, so more rounds and swaps may help.
 
-Rounding hides gains below about 10^-15 of the largest cost from the search, with no warning. So to
-mark a sensation as never wanted, give it about a million times the usual cost. With 1e18, the swaps
-may gain nothing, and leave many times the harm that they could have.
+Rounding hides gains below about 10^-15 of the largest cost from the search. So to mark a sensation as
+never wanted, give it about a million times the usual cost. With 1e18, the swaps may gain nothing, and
+leave many times the harm that they could have. If the largest number among all the `costs` and
+`hold_cost`s is over 1e12 times the smallest one above 0, a line on standard error says so, and names
+both with their levels. The search then runs as usual.
 
 For speed, most swaps are refused from a lower bound, and the rest are rescored from a sketch that has
 eight risks for each pattern (src/sketch.stet). If rounding could tip a decision, as when two layouts
@@ -83,6 +85,10 @@ time, and it isn't proved that a run never panics.
   jump and cost. They're ranked by cost, jump, level and bit, with no repeats, and an uncorrected flip
   is only left out if the list is full of ones that rank above it.
 - **Swaps.** A swap moves at most two levels, and leaves each level its own codeword.
+- **The warning.** A link is warned of before it's searched, once, exactly when its largest cost is over
+  the limit that its smallest one above 0 sets. Other input gets no warning. The two costs are rightly
+  found, each with the lightest level that has it (src/spread.stet). That the limit is 1e12 times the
+  smallest is only tested.
 
 Harms in these proofs are 64-bit floats that are added up in a fixed order. So two actions or tables
 whose exact harms differ only by rounding may be ranked either way. The proofs start from the link
@@ -101,6 +107,8 @@ once it's been read, and end before anything is turned into text.
   to spare it finds tables, however small the jump. The number of cores doesn't change them.
 - The formula for harm agrees with following each word through the link a bit at a time, and choosing
   each pattern's best action gives the least harm for the table as a whole.
+- The warning's limit and wording, on costs of every size, and that it leaves standard output and the
+  exit code alone, even if it can't be written (test/huge_costs.py).
 - Reading the input, the summary's largest jump and counts of flips, and printing. test/audit.py
   recomputes every number in the built program's reports and headers, with its own arithmetic, on
   random links and one of the largest size.

@@ -7,7 +7,7 @@ import ./header
 import ./link { Link }
 import ./report
 import ./search { Effort }
-import ./spread { is_too_wide }
+import ./spread { Spread, is_too_wide }
 
 type Rounds = u16 where it >= 1
 
@@ -30,6 +30,14 @@ fn nothing_found(given: Link) -> Text {
   enough_bits = u64(given.levels.size - 1).bit_width() + 1
   "found no tables that keep every single flip within a jump of {given.allowed_jump}. "
     + "Search longer, allow a larger jump, or use {enough_bits} bits, which can keep any jump"
+}
+
+fn huge_cost_warning(wide: Spread) -> Text {
+  "the largest cost ({report.number(wide.largest.amount)}, in level {wide.largest.level}) "
+    + "is over 1e12 times the smallest "
+    + "({report.number(wide.smallest.amount)}, in level {wide.smallest.level}), "
+    + "so the search may miss better tables. "
+    + "For a sensation that's never wanted, give about a million times the usual cost"
 }
 
 fn report_error(exit_code: u8, message: Str) -> u8 {
@@ -62,6 +70,10 @@ fn main() -> u8 {
 
   options = cli.read<Options>("gentle") catch e { return cli.report(e) }
   given = read_link(options.file) catch e { return report_error(2, "{e}") }
+  if spread.too_wide(given) is some(wide) {
+    io.print_error("gentle: warning: {huge_cost_warning(wide)}")
+  }
+
   effort = Effort { rounds: options.rounds, swaps: options.swaps, seed: options.seed }
   found = search.run(given, effort) else return report_error(1, nothing_found(given))
   output = if options.c_header {

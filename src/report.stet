@@ -85,4 +85,4 @@ fn outcome(action: Action) -> Text {
 }
 
 fn binary(link: Link, pattern: Pattern) -> Text { pattern.to_radix(2, width: link.bits()) }
-fn number(value: F64) -> Text { printf.format_double(value, 'g', 6) }
+pub fn number(value: F64) -> Text { printf.format_double(value, 'g', 6) }

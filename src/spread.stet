@@ -43,3 +43,50 @@ pub spec fn is_too_wide(link: Link) -> Bool {
       and spread.largest.amount > times_1e12(spread.smallest.amount)
   }
 }
+
+// Lists the costs that are above 0, with the lightest level's first.
+fn given_costs(link: Link) -> List<Cost> {
+  claim every cost in result { is_given(link, cost) }
+  claim every cost: Cost {
+    if is_given(link, cost) { result.has(cost) }
+  }
+
+  claim every j in 0..result.size {
+    every i in 0..j { result[i].level <= result[j].level }
+  }
+
+  var costs = List<Cost>()
+  for id, level in link.levels {
+    invariant every cost: Cost {
+      if is_given(link, cost) and cost.level < id { costs.has(cost) }
+    }
+
+    amounts = level.costs + [level.hold_cost]
+    for at, amount in amounts {
+      invariant every cost: Cost {
+        if is_given(link, cost) and cost.level < id { costs.has(cost) }
+      }
+
+      invariant every done in amounts[..at] {
+        if done > 0.0 { costs.has(Cost { amount: done, level: id }) }
+      }
+
+      if amount > 0.0 { costs.push(Cost { amount, level: id }) }
+    }
+  }
+
+  costs
+}
+
+// Returns the smallest cost above 0 and the largest, if they're far enough apart to warn of.
+pub fn too_wide(link: Link) -> Spread? {
+  claim (result is not none) == is_too_wide(link)
+  claim if result is some(spread) {
+    is_smallest(link, spread.smallest) and is_largest(link, spread.largest)
+  }
+
+  costs = given_costs(link)
+  smallest = try costs.min_by(cost => cost.amount)
+  largest = try costs.max_by(cost => cost.amount)
+  if largest.amount > times_1e12(smallest.amount) { Spread { smallest, largest } } else { none }
+}

@@ -3,6 +3,7 @@
 import hashlib
 import json
 import os
+import select
 import subprocess
 
 COMMAND = [os.environ["PROGRAM"], "--c-header"]
@@ -44,3 +45,27 @@ for never_cost, digest, warning in [
     header, errors = run(make_link(never_cost))
     assert hashlib.sha256(header.encode()).hexdigest().startswith(digest), header
     assert errors == warning, errors
+
+# A warning that can't be written changes nothing: standard error is a pipe with no reader, is
+# closed, or is a full disk.
+link, quick = make_link(1e18), ["--swaps", "100"]
+header, _ = run(link, *quick)
+reader, writer = os.pipe()
+os.close(reader)
+assert run(link, *quick, stderr=writer)[0] == header
+assert run(link, *quick, preexec_fn=lambda: os.close(2)) == (header, "")
+if os.access("/dev/full", os.W_OK):
+    with open("/dev/full", "w") as full:
+        assert run(link, *quick, stderr=full)[0] == header
+
+# On the largest link, the warning arrives in time to stop a search that would take days.
+with open("largest.json", "w") as file:
+    file.write(make_link(1e18, 256, [0.01] * 12))
+endless = [*COMMAND, "largest.json", "--rounds", "65535", "--swaps", "1000000000"]
+with subprocess.Popen(endless, stderr=subprocess.PIPE, text=True) as search:
+    try:
+        assert select.select([search.stderr], [], [], 60)[0], "no warning within a minute"
+        assert search.stderr.readline() == WARNING
+        assert search.poll() is None
+    finally:
+        search.kill()
