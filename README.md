@@ -16,6 +16,13 @@ The first report begins like this, and goes on to the tables:
     Largest jump from a single flip: 40 of the 40 allowed
     Single flips: 6 corrected, 6 held, 12 felt as another level
 
+The "largest jump" leaves holds out, and a held level can be further from the true pressure than that.
+Here, one flip can leave the wearer feeling a pressure of 0 when 100 was sent. Neither a hold nor a run
+of holds is limited.
+
+If you write the receiver's firmware, start its previous level at level 0. That's what is felt if the
+first sample is held.
+
 It exits with 1 if it finds no acceptable tables, with 2 for a wrong option or input, and with 3 if
 its output can't be written.
 
@@ -25,7 +32,7 @@ The input is JSON, from a file or standard input, as in [examples/fingertip.json
 | Field | Meaning |
 |-|-|
 | `allowed_jump` | How far a single flip may move the felt pressure, up or down |
-| `bit_error_rates` | The chance that each bit flips, lowest bit first. Its length, 1 to 12, is the codewords' |
+| `bit_error_rates` | The chance that each bit flips, lowest bit first. Flips are independent, and as likely for a 0 as for a 1. The list's length, 1 to 12, is the codewords' |
 | `levels` | 1 to 256 levels, lightest first. They're numbered from 0 |
 | a level's `pressure` | A whole number, in the same unit as `allowed_jump` |
 | its `frequency` | How often it's sent, as a count or a share |
