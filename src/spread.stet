@@ -57,16 +57,8 @@ fn given_costs(link: Link) -> List<Cost> {
 
   var costs = List<Cost>()
   for id, level in link.levels {
-    invariant every cost: Cost {
-      if is_given(link, cost) and cost.level < id { costs.has(cost) }
-    }
-
     amounts = level.costs + [level.hold_cost]
     for at, amount in amounts {
-      invariant every cost: Cost {
-        if is_given(link, cost) and cost.level < id { costs.has(cost) }
-      }
-
       invariant every done in amounts[..at] {
         if done > 0.0 { costs.has(Cost { amount: done, level: id }) }
       }
