@@ -14,14 +14,20 @@ None.
    do less harm. Otherwise it decodes to the allowed level that does least.
 6. The expected harm and the worst flips that are printed are those of the printed tables.
 7. A team is warned exactly when its largest cost is over 1e12 times its smallest one above 0. Every
-   level's `costs` and `hold_cost` count, even if its frequency is 0.
+   level's `costs` and written `hold_cost` count, even if its frequency is 0. A measured one doesn't.
 8. A warning never changes the tables, standard output or the exit code, even if it can't be written.
+9. No single flip anywhere in a recording, held or not, leaves the wearer further out than the printed
+   furthest, and one on the named line reaches it.
+10. The replayed figures are those of the printed tables, with runs of holds followed to their end.
+    The replay never chooses or refuses tables.
+11. A recording gives the same tables as writing in its measured numbers, unrounded, under every rule
+    above. Numbers that are written are used as written.
 
 ## Other rules
 - A jump that equals the limit is allowed.
 - A hold isn't a jump, and neither it nor a run of holds is limited.
-- Before the first sample, the receiver's previous level is level 0.
-- The team gives each level's `hold_cost`.
+- Before the first sample, and before each take of a recording, the previous level is level 0.
+- The team gives each level's `frequency` and `hold_cost`, unless a recording measures them.
 - A codeword has at most 12 bits, and there are at most 256 levels.
 - Errors are independent. Each bit position has its own rate, the same for a 0 and a 1.
 - When actions tie for a pattern, holding wins, and then the lighter level. Their harms are compared
@@ -41,3 +47,11 @@ None.
   float can't keep, usually those past the 15th, may not count.
 - Unknown fields are refused. Pressures and the jump are below 2^32, and costs and frequencies are
   from 0 to 1e100.
+- A sample's nearest level goes by all its digits, so 2.50000000000000000001 is nearer 5 than 0. A
+  number of any size is a sample, even 1e999.
+- A recording's line is blank if it has only spaces, tabs and carriage returns. A byte-order mark at the
+  file's start is ignored, as it is in the link.
+- With a recording, a `frequency` or a `hold_cost` may be left out, but not be null. Frequencies that are
+  written still can't all be 0.
+- If the link and the recording are both wrong, only the link's error is given. Only the first line that
+  isn't a number is named.
