@@ -2,6 +2,7 @@
 import random
 import ./layout { Layout, Swap }
 import ./link { Amount, Level, Link, Pattern, Rate }
+import ./recording { Line, Recording }
 import ./starts { Start }
 
 // Equally frequent levels at pressures 0, 10, 20…, where being n levels out costs n squared.
@@ -63,6 +64,22 @@ pub fn any_codewords(edit rng: random.Rng, link: Link) -> List<Pattern> {
   rng.shuffle(edit words)
   words.truncate(link.levels.size)
   words
+}
+
+// At least one sample, with runs of one level and of blank lines, which may come first or last.
+pub fn any_recording(edit rng: random.Rng, link: Link, max_lines: Int) -> Recording {
+  var line: Line = none
+  var lines = List.filled_by(rng.between(1, max_lines), _ => {
+    if rng.chance(0.7) {
+      line = if rng.chance(0.2) { none } else { u8(rng.below(link.levels.size)) }
+    }
+
+    line
+  })
+
+  at = rng.below(lines.size)
+  lines[at] = u8(rng.below(link.levels.size))
+  Recording { lines }
 }
 
 pub type Rates = uneven | equal | clean | wild
