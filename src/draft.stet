@@ -29,3 +29,15 @@ pub DraftLevel is Json { null_is_none = false }
 pub Draft is Json
 
 pub fn parse(input: [u8]) -> Draft { json.decode_strict<Draft>(input) }
+
+// A draft that leaves nothing out.
+pub fn of(link: Link) -> Draft {
+  levels = link.levels.map(level => DraftLevel {
+    pressure: level.pressure,
+    frequency: level.frequency,
+    costs: level.costs,
+    hold_cost: level.hold_cost,
+  })
+
+  Draft { allowed_jump: link.allowed_jump, bit_error_rates: link.bit_error_rates, levels }
+}

@@ -3,8 +3,11 @@
 import cli
 import io
 import system
+import ./draft { Draft }
 import ./header
 import ./link { Link }
+import ./measure
+import ./recording { Recording }
 import ./report
 import ./search { Effort }
 import ./spread { Spread, is_too_wide }
@@ -13,17 +16,37 @@ type Rounds = u16 where it >= 1
 
 // Assigns codewords to a prosthetic hand's pressure levels, so that bit errors are felt gently.
 data Options {
-  file: cli.File?,      // the link, in JSON. Without it, standard input is read
-  rounds: Rounds = 16,  // how many times to start the search afresh
-  swaps: u32 = 50_000,  // how many swaps to try in each round
-  seed: Int = 1,        // another seed gives another search
-  worst: u32 = 10,      // how many of the worst single flips to list
-  c_header: Bool,       // print the tables as C, in place of the report
+  file: cli.File?,       // the link, in JSON. Without it, standard input is read
+  recording: cli.File?,  // pressures, one on each line, to measure the link by and replay
+  rounds: Rounds = 16,   // how many times to start the search afresh
+  swaps: u32 = 50_000,   // how many swaps to try in each round
+  seed: Int = 1,         // another seed gives another search
+  worst: u32 = 10,       // how many of the worst single flips to list
+  c_header: Bool,        // print the tables as C, in place of the report
 }
 
 Options is cli.Cli { file as "FILE" }
 
-fn read_link(file: cli.File?) -> Link { link.parse(io.reader_or_stdin(file?.path()).read_all()) }
+data Input {
+  written: Draft,
+  link: Link,  // what was written, and what the recording measured
+  recorded: Recording?,
+}
+
+fn read_input(options: Options) -> Input {
+  text = io.reader_or_stdin(options.file?.path()).read_all()
+  file = options.recording else {
+    given = link.parse(text)
+    return Input { written: draft.of(given), link: given, recorded: none }
+  }
+
+  written = draft.parse(text)
+  var parser = recording.Parser.new(written.levels.map(level => level.pressure))
+  io.reader(file.path()).each_line(line => parser.add(line))
+  recorded = parser.finish()
+  given = measure.fill_in(written, recorded)
+  Input { written, link: given, recorded }
+}
 
 fn nothing_found(given: Link) -> Text {
   // With a parity bit, no codeword is one flip from another, so any flip can be held.
@@ -52,7 +75,7 @@ fn main() -> u8 {
     }
   }
 
-  claim before report.text(shown, tables, _) {
+  claim before report.text(shown, tables, _, _) {
     any search.run(searched, _) returned some(best) {
       identical(shown, searched) and identical(tables, best)
     }
@@ -61,16 +84,22 @@ fn main() -> u8 {
   claim before io.with_stdout(_) { search.run returned some(_) }
 
   // Costs that are too far apart get one warning, before the search. No other input gets one.
-  claim before search.run(searched, _) { io.print_error called == is_too_wide(searched) }
+  claim before search.run(searched, _) {
+    any read_input returned input {
+      identical(searched, input.link) and io.print_error called == is_too_wide(input.written)
+    }
+  }
+
   claim before io.print_error(_) {
-    any read_link returned given { is_too_wide(given) }
+    any read_input returned input { is_too_wide(input.written) }
   }
 
   claim io.print_error.calls.size <= 1
 
   options = cli.read<Options>("gentle") catch e { return cli.report(e) }
-  given = read_link(options.file) catch e { return report_error(2, "{e}") }
-  if spread.too_wide(given) is some(wide) {
+  input = read_input(options) catch e { return report_error(2, "{e}") }
+  given = input.link
+  if spread.too_wide(input.written) is some(wide) {
     io.print_error("gentle: warning: {huge_cost_warning(wide)}")
   }
 
@@ -79,7 +108,7 @@ fn main() -> u8 {
   output = if options.c_header {
     header.text(given, found)
   } else {
-    report.text(given, found, options.worst)
+    report.text(given, found, options.worst, input.recorded)
   }
 
   io.with_stdout(print => print(output)) catch e {

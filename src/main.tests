@@ -1,7 +1,7 @@
 // These tests run the real main on a simulated machine.
 import printf
 import random
-import server/scenarios { CommandResult, run_command, start_command }
+import server/scenarios { CommandResult, run_command, start_command, write_file }
 
 const fingertip: [u8] = embed "../examples/fingertip.json"
 
@@ -288,5 +288,90 @@ test "any costs get just the warning that's due, and the search's tables" (seed:
   with_tool(() => {
     expect run_command("--rounds 1 --swaps 10 {option}", input)
       == CommandResult { stdout, stderr: expected_warning(rows) }
+  })
+}
+
+// This leaves out all that a recording can measure.
+const bare = """
+  \{"allowed_jump": 10, "bit_error_rates": [0.01, 0.02, 0.05], "levels": [
+    \{"pressure": 0, "costs": [0, 2, 6, 20]},
+    \{"pressure": 5, "costs": [3, 0, 2, 12]},
+    \{"pressure": 20, "costs": [9, 4, 0, 5]},
+    \{"pressure": 50, "costs": [30, 16, 7, 0]}]}
+  """
+
+const two_takes = "\r\n-0.4\r\n2.5\r\n 2.6\t\r\n1.2e2\r\n\r\n\r\n35.5\r\n12.5"
+
+fn run_recorded(input: Str, pressures: Str, options: Str = "") -> CommandResult {
+  write_file("grasp.txt", pressures)
+  run_command("--recording grasp.txt --swaps 100 {options}", input)
+}
+
+fn refused(message: Str) -> CommandResult {
+  CommandResult { exit_code: 2, stderr: "gentle: {message}\n" }
+}
+
+test "a recording gives the tables of its measured numbers, and lists them" with scenarios {
+  written_in = bare
+    .replace("20]", `20], "frequency": 2, "hold_cost": 0`)
+    .replace("12]", `12], "frequency": 2, "hold_cost": 7.5`)
+    .replace(" 5]", ` 5], "frequency": 0, "hold_cost": 9`)
+    .replace(" 0]", ` 0], "frequency": 2, "hold_cost": 23`)
+  listed = """
+    Recording
+    level  samples  hold_cost
+        0        2          0
+        1        2        7.5
+        2        0          9
+        3        2         23
+
+    Encode
+    """
+
+  with_tool(() => {
+    expect run_recorded(bare, two_takes, "--c-header")
+      == run_command("--swaps 100 --c-header", written_in)
+    usual = run_command("--swaps 100", written_in).stdout
+    expect run_recorded(bare, two_takes)
+      == CommandResult { stdout: usual.replace("Encode", listed) }
+  })
+}
+
+test "a recording may begin with a byte-order mark" with scenarios {
+  with_tool(() => {
+    expect run_recorded(bare, "\u{feff}50\n5\n") == run_recorded(bare, "50\n5\n")
+  })
+}
+
+test "a wrong recording is refused before any warning" with scenarios {
+  huge = bare.replace("30", "1e18")
+  with_tool(() => {
+    expect run_recorded(huge, "0\n5\n\n12,5\n20\n")
+      == refused("line 4 of the recording isn't a number")
+    expect run_recorded(huge, "x", "--c-header")
+      == refused("line 1 of the recording isn't a number")
+    expect run_recorded(huge, "\n \n") == refused("the recording has no samples")
+    expect run_recorded(huge, "") == refused("the recording has no samples")
+    expect run_command("--recording x", huge) == refused(`"x": no such file or folder`)
+    expect run_recorded(huge.replace("20]", `20], "frequency": 5`), "0\n5\n20\n")
+      == refused("frequency must be given for all levels or for none")
+  })
+}
+
+test "without a recording, nothing may be left out" with scenarios {
+  with_tool(() => {
+    expect run_command("", bare) == refused(`"levels[0].frequency": is needed`)
+    expect run_command("", small.replace(`, "hold_cost": 1.5`, ""))
+      == refused(`"levels[2].hold_cost": is needed`)
+  })
+}
+
+test "a written hold_cost counts toward the warning, and a measured one doesn't" with scenarios {
+  input = bare.replace("30", "2e12")
+  with_tool(() => {
+    measured = run_recorded(input, "5\n5\n5\n5\n")
+    expect measured.stdout.contains("    1        4       0.75\n") and measured.stderr == ""
+    expect run_recorded(input.replace("2, 12]", `2, 12], "hold_cost": 0.75`), "5\n").stderr
+      == warning("2e+12, in level 3", "0.75, in level 1")
   })
 }

@@ -11,6 +11,15 @@ pub data Recording { lines: List<Line> }
 
 pub fn Recording.sample_count(self) -> Int { @lines.count(line => line is not none) }
 
+pub fn Recording.samples_by_level(self, level_count: Size) -> List<Size> {
+  var counts = List.filled(level_count, Size(0))
+  for line in @lines {
+    if line is some(level) { counts[level] += 1 }
+  }
+
+  counts
+}
+
 // The level that's sent just before the line at this index. It's level 0 at the start of a take.
 pub fn Recording.level_before(self, at: Size) -> LevelId {
   if at > 0 and @lines[at - 1] is some(level) { level } else { 0 }

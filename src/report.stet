@@ -5,14 +5,17 @@ import ./best { Scored, is_sound }
 import ./decoder { has_best_actions }
 import ./flips { Flip }
 import ./link { Link, Pattern }
+import ./recording { Recording }
 import ./search
 import ./tables { Action, Tables }
 
-pub fn text(link: Link, found: Scored, worst_count: Size) -> Text {
+pub fn text(link: Link, found: Scored, worst_count: Size, recorded: Recording? = none) -> Text {
   proved require is_sound(link, found) and has_best_actions(link, found.tables)
 
+  var opening = summary(link, found)
+  if recorded is some(samples) { opening.add("\n{recording_table(link, samples)}") }
   sections = [
-    summary(link, found),
+    opening,
     encode_table(link, found.tables),
     decode_table(link, found.tables),
     flips_table(link, flips.worst(link, found.tables, worst_count)),
@@ -33,6 +36,15 @@ fn summary(link: Link, found: Scored) -> Text {
     + "Largest jump from a single flip: {largest} of the {link.allowed_jump} allowed\n"
     + "Single flips: {corrected} corrected, {held} held, "
     + "{all_flips.size - corrected - held} felt as another level\n"
+}
+
+fn recording_table(link: Link, recorded: Recording) -> Text {
+  var rows: List<List<Text>> = [["level", "samples", "hold_cost"]]
+  for level, samples in recorded.samples_by_level(link.levels.size) {
+    rows.push(["{level}", "{samples}", number(link.levels[level].hold_cost)])
+  }
+
+  section("Recording", rows)
 }
 
 fn encode_table(link: Link, tables: Tables) -> Text {

@@ -1,5 +1,7 @@
-// How far apart a link's costs are. Beside a huge cost, rounding hides small ones from the search.
-import ./link { Amount, LevelId, Link }
+// How far apart a link's written costs are. Beside a huge cost, rounding hides small ones from the
+// search.
+import ./draft { Draft }
+import ./link { Amount, LevelId }
 
 pub data Cost { amount: Amount, level: LevelId }
 pub data Spread { smallest: Cost, largest: Cost }
@@ -11,14 +13,14 @@ fn times_1e12(value: F64) -> F64 {
 }
 
 // Whether it's above 0, and is the level's `hold_cost` or one of its `costs`.
-spec fn is_given(link: Link, cost: Cost) -> Bool {
+spec fn is_given(link: Draft, cost: Cost) -> Bool {
   cost.amount > 0.0
     and link.levels.get(cost.level) is some(level)
     and (level.hold_cost == cost.amount or any amount in level.costs { amount == cost.amount })
 }
 
 // Whether no cost is smaller, and no lighter level has the same one.
-spec fn is_smallest(link: Link, cost: Cost) -> Bool {
+spec fn is_smallest(link: Draft, cost: Cost) -> Bool {
   is_given(link, cost) and every other: Cost {
     if is_given(link, other) {
       cost.amount < other.amount or (cost.amount == other.amount and cost.level <= other.level)
@@ -27,7 +29,7 @@ spec fn is_smallest(link: Link, cost: Cost) -> Bool {
 }
 
 // Whether no cost is larger, and no lighter level has the same one.
-spec fn is_largest(link: Link, cost: Cost) -> Bool {
+spec fn is_largest(link: Draft, cost: Cost) -> Bool {
   is_given(link, cost) and every other: Cost {
     if is_given(link, other) {
       cost.amount > other.amount or (cost.amount == other.amount and cost.level <= other.level)
@@ -36,7 +38,7 @@ spec fn is_largest(link: Link, cost: Cost) -> Bool {
 }
 
 // Whether the largest cost is over 1e12 times the smallest one above 0.
-pub spec fn is_too_wide(link: Link) -> Bool {
+pub spec fn is_too_wide(link: Draft) -> Bool {
   any spread: Spread {
     is_smallest(link, spread.smallest)
       and is_largest(link, spread.largest)
@@ -45,7 +47,7 @@ pub spec fn is_too_wide(link: Link) -> Bool {
 }
 
 // Lists the costs that are above 0, with the lightest level's first.
-fn given_costs(link: Link) -> List<Cost> {
+fn given_costs(link: Draft) -> List<Cost> {
   claim every cost in result { is_given(link, cost) }
   claim every cost: Cost {
     if is_given(link, cost) { result.has(cost) }
@@ -57,7 +59,7 @@ fn given_costs(link: Link) -> List<Cost> {
 
   var costs = List<Cost>()
   for id, level in link.levels {
-    amounts = level.costs + [level.hold_cost]
+    amounts = if level.hold_cost is some(hold) { level.costs + [hold] } else { level.costs }
     for at, amount in amounts {
       invariant every done in amounts[..at] {
         if done > 0.0 { costs.has(Cost { amount: done, level: id }) }
@@ -71,7 +73,7 @@ fn given_costs(link: Link) -> List<Cost> {
 }
 
 // Returns the smallest cost above 0 and the largest, if they're far enough apart to warn of.
-pub fn too_wide(link: Link) -> Spread? {
+pub fn too_wide(link: Draft) -> Spread? {
   claim (result is not none) == is_too_wide(link)
   claim if result is some(spread) {
     is_smallest(link, spread.smallest) and is_largest(link, spread.largest)

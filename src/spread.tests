@@ -1,11 +1,12 @@
 import random
+import ./draft
 import ./samples { even_link }
 
 fn is_warned_of(smallest: Amount, largest: Amount) -> Bool {
   var link = even_link(2, [0.1], 10, hold_cost: 0.0)
   link.levels[0].costs[1] = smallest
   link.levels[1].costs[0] = largest
-  too_wide(link) is not none
+  too_wide(draft.of(link)) is not none
 }
 
 fn read(text: Str) -> F64 { text.to_float() else panic("it's a number") }
