@@ -318,6 +318,8 @@ test "a recording gives the tables of its measured numbers, and lists them" with
     .replace(" 5]", ` 5], "frequency": 0, "hold_cost": 9`)
     .replace(" 0]", ` 0], "frequency": 2, "hold_cost": 23`)
   listed = """
+    Furthest from a single flip, holds included: 50, on line 8
+
     Recording
     level  samples  hold_cost
         0        2          0
@@ -333,7 +335,7 @@ test "a recording gives the tables of its measured numbers, and lists them" with
       == run_command("--swaps 100 --c-header", written_in)
     usual = run_command("--swaps 100", written_in).stdout
     expect run_recorded(bare, two_takes)
-      == CommandResult { stdout: usual.replace("Encode", listed) }
+      == CommandResult { stdout: usual.replace("\nEncode", listed) }
   })
 }
 

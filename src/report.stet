@@ -4,6 +4,7 @@ import unicode
 import ./best { Scored, is_sound }
 import ./decoder { has_best_actions }
 import ./flips { Flip }
+import ./furthest
 import ./link { Link, Pattern }
 import ./recording { Recording }
 import ./search
@@ -13,7 +14,10 @@ pub fn text(link: Link, found: Scored, worst_count: Size, recorded: Recording? =
   proved require is_sound(link, found) and has_best_actions(link, found.tables)
 
   var opening = summary(link, found)
-  if recorded is some(samples) { opening.add("\n{recording_table(link, samples)}") }
+  if recorded is some(samples) {
+    opening.add("{replay_summary(link, found.tables, samples)}\n{recording_table(link, samples)}")
+  }
+
   sections = [
     opening,
     encode_table(link, found.tables),
@@ -36,6 +40,11 @@ fn summary(link: Link, found: Scored) -> Text {
     + "Largest jump from a single flip: {largest} of the {link.allowed_jump} allowed\n"
     + "Single flips: {corrected} corrected, {held} held, "
     + "{all_flips.size - corrected - held} felt as another level\n"
+}
+
+fn replay_summary(link: Link, tables: Tables, recorded: Recording) -> Text {
+  worst = furthest.find(link, tables, recorded)
+  "Furthest from a single flip, holds included: {worst.distance}, on line {worst.line}\n"
 }
 
 fn recording_table(link: Link, recorded: Recording) -> Text {
