@@ -304,38 +304,26 @@ const two_takes = "\r\n-0.4\r\n2.5\r\n 2.6\t\r\n1.2e2\r\n\r\n\r\n35.5\r\n12.5"
 
 fn run_recorded(input: Str, pressures: Str, options: Str = "") -> CommandResult {
   write_file("grasp.txt", pressures)
-  run_command("--recording grasp.txt --swaps 100 {options}", input)
+  run_command("--recording grasp.txt {options}", input)
 }
 
 fn refused(message: Str) -> CommandResult {
   CommandResult { exit_code: 2, stderr: "gentle: {message}\n" }
 }
 
-test "a recording gives the tables of its measured numbers, and lists them" with scenarios {
+test "a recording gives the tables and the figures of its measured numbers" with scenarios {
   written_in = bare
     .replace("20]", `20], "frequency": 2, "hold_cost": 0`)
     .replace("12]", `12], "frequency": 2, "hold_cost": 7.5`)
     .replace(" 5]", ` 5], "frequency": 0, "hold_cost": 9`)
     .replace(" 0]", ` 0], "frequency": 2, "hold_cost": 23`)
-  listed = """
-    Furthest from a single flip, holds included: 50, on line 8
-
-    Recording
-    level  samples  hold_cost
-        0        2          0
-        1        2        7.5
-        2        0          9
-        3        2         23
-
-    Encode
-    """
 
   with_tool(() => {
-    expect run_recorded(bare, two_takes, "--c-header")
-      == run_command("--swaps 100 --c-header", written_in)
-    usual = run_command("--swaps 100", written_in).stdout
-    expect run_recorded(bare, two_takes)
-      == CommandResult { stdout: usual.replace("\nEncode", listed) }
+    expect run_recorded(bare, two_takes, "--c-header") == run_command("--c-header", written_in)
+    usual = run_command("", written_in).stdout
+    report = run_recorded(bare, two_takes).stdout
+    expect report.cut_text("Replayed").0 + "\n" == usual.cut_text("Encode").0
+    expect report.cut_text("Encode").1 == usual.cut_text("Encode").1
   })
 }
 
@@ -375,5 +363,240 @@ test "a written hold_cost counts toward the warning, and a measured one doesn't"
     expect measured.stdout.contains("    1        4       0.75\n") and measured.stderr == ""
     expect run_recorded(input.replace("2, 12]", `2, 12], "hold_cost": 0.75`), "5\n").stderr
       == warning("2e+12, in level 3", "0.75, in level 1")
+  })
+}
+
+test "takes, ties and a level with no samples, in a whole report" with scenarios {
+  with_tool(() => {
+    expect run_recorded(bare, two_takes, "--worst 2") == CommandResult {
+      stdout: """
+        Expected harm per sample: 0.79198
+        With plain binary codewords, which jump too far: 0.267067
+        Largest jump from a single flip: 0 of the 10 allowed
+        Single flips: 0 corrected, 12 held, 0 felt as another level
+        Replayed harm per sample: 0.796761
+        Samples expected beyond the allowed jump: 0.230124 of 6
+        Furthest from a single flip, holds included: 50, on line 8
+
+        Recording
+        level  samples  hold_cost
+            0        2          0
+            1        2        7.5
+            2        0          9
+            3        2         23
+
+        Encode
+        level  pressure  codeword
+            0         0       000
+            1         5       110
+            2        20       101
+            3        50       011
+
+        Decode
+        received  felt
+             000     0
+             001  hold
+             010  hold
+             011     3
+             100  hold
+             101     2
+             110     1
+             111  hold
+
+        Worst single flips
+        sent  bit  received  felt  jump  cost
+           3    0       010  hold     -    23
+           3    1       001  hold     -    23
+
+        """,
+    }
+  })
+}
+
+test "written numbers are used as written, and the replay goes by the samples" with scenarios {
+  input = """
+    \{"allowed_jump": 0, "bit_error_rates": [0.1, 0.2], "levels": [
+      \{"pressure": 0, "costs": [0, 4], "frequency": 3},
+      \{"pressure": 30, "costs": [10, 0], "frequency": 1, "hold_cost": 2}]}
+    """
+
+  with_tool(() => {
+    expect run_recorded(input, "30\n30\n30\n0\n") == CommandResult {
+      stdout: """
+        Expected harm per sample: 1.02
+        With plain binary codewords, which jump too far: 0.55
+        Largest jump from a single flip: 0 of the 0 allowed
+        Single flips: 0 corrected, 4 held, 0 felt as another level
+        Replayed harm per sample: 1.31085
+        Samples expected beyond the allowed jump: 0.685455 of 4
+        Furthest from a single flip, holds included: 30, on line 1
+
+        Recording
+        level  samples  hold_cost
+            0        1          4
+            1        3          2
+
+        Encode
+        level  pressure  codeword
+            0         0        11
+            1        30        00
+
+        Decode
+        received  felt
+              00     1
+              01  hold
+              10  hold
+              11     0
+
+        Worst single flips
+        sent  bit  received  felt  jump  cost
+           0    0        10  hold     -     4
+           0    1        01  hold     -     4
+           1    0        01  hold     -     2
+           1    1        10  hold     -     2
+
+        """,
+    }
+  })
+}
+
+test "the furthest flip may be on a bit that never flips" with scenarios {
+  input = """
+    \{"allowed_jump": 0, "bit_error_rates": [0, 0], "levels": [
+      \{"pressure": 0, "costs": [0, 4], "frequency": 1, "hold_cost": 1},
+      \{"pressure": 30, "costs": [10, 0], "frequency": 1, "hold_cost": 1}]}
+    """
+
+  with_tool(() => {
+    expect run_recorded(input, "0\n0\n30\n0\n", "--worst 1") == CommandResult {
+      stdout: """
+        Expected harm per sample: 0
+        With plain binary codewords, which jump too far: 0
+        Largest jump from a single flip: 0 of the 0 allowed
+        Single flips: 0 corrected, 4 held, 0 felt as another level
+        Replayed harm per sample: 0
+        Samples expected beyond the allowed jump: 0 of 4
+        Furthest from a single flip, holds included: 30, on line 3
+
+        Recording
+        level  samples  hold_cost
+            0        3          1
+            1        1          1
+
+        Encode
+        level  pressure  codeword
+            0         0        00
+            1        30        11
+
+        Decode
+        received  felt
+              00     0
+              01  hold
+              10  hold
+              11     1
+
+        Worst single flips
+        sent  bit  received  felt  jump  cost
+           0    0        01  hold     -     1
+
+        """,
+    }
+  })
+}
+
+const bare_fingertip = """
+  \{"allowed_jump": 40, "bit_error_rates": [0.002, 0.004, 0.01, 0.03], "levels": [
+    \{"pressure": 0, "costs": [0, 2, 5, 12, 30, 60]},
+    \{"pressure": 5, "costs": [3, 0, 1, 4, 15, 40]},
+    \{"pressure": 15, "costs": [10, 2, 0, 1, 6, 25]},
+    \{"pressure": 30, "costs": [25, 9, 2, 0, 2, 12]},
+    \{"pressure": 60, "costs": [60, 30, 12, 4, 0, 3]},
+    \{"pressure": 100, "costs": [120, 80, 45, 20, 6, 0]}]}
+  """
+
+const grasp = "0 0 1 0 4 6 14 16 28 33 31 30 58 62 97 100 104 99 0 0 1 0 ".replace(" ", "\n")
+
+test "a grasp's whole report" with scenarios {
+  with_tool(() => {
+    expect run_recorded(bare_fingertip, grasp, "--worst 3") == CommandResult {
+      stdout: """
+        Expected harm per sample: 0.0382728
+        With plain binary codewords, which jump too far: 0.372375
+        Largest jump from a single flip: 40 of the 40 allowed
+        Single flips: 5 corrected, 12 held, 7 felt as another level
+        Replayed harm per sample: 0.0389011
+        Samples expected beyond the allowed jump: 0.00374811 of 22
+        Furthest from a single flip, holds included: 100, on line 19
+
+        Recording
+        level  samples  hold_cost
+            0        8        7.5
+            1        2        1.5
+            2        2          1
+            3        4        0.5
+            4        2          2
+            5        4        1.5
+
+        Encode
+        level  pressure  codeword
+            0         0      0110
+            1         5      0100
+            2        15      1000
+            3        30      1101
+            4        60      0001
+            5       100      1011
+
+        Decode
+        received  felt
+            0000  hold
+            0001     4
+            0010     0
+            0011     5
+            0100     1
+            0101     3
+            0110     0
+            0111  hold
+            1000     2
+            1001  hold
+            1010  hold
+            1011     5
+            1100     2
+            1101     3
+            1110     0
+            1111  hold
+
+        Worst single flips
+        sent  bit  received  felt  jump  cost
+           0    0      0111  hold     -   7.5
+           4    2      0101     3    30     4
+           1    0      0101     3    25     4
+
+        """,
+    }
+  })
+}
+
+test "a grasp's header has nothing added" with scenarios {
+  with_tool(() => {
+    expect run_recorded(bare_fingertip, grasp, "--c-header") == CommandResult {
+      stdout: """
+        #pragma once
+        #include <stdint.h>
+
+        /* Send the low GENTLE_BITS bits of gentle_encode[level], and look up what arrives in
+           gentle_decode. On GENTLE_HOLD, keep the previous level. */
+        #define GENTLE_BITS 4
+        #define GENTLE_HOLD 6
+
+        static const uint8_t gentle_encode[6] = \{
+          6, 4, 8, 13, 1, 11,
+        };
+
+        static const uint8_t gentle_decode[16] = \{
+          6, 4, 0, 5, 1, 3, 0, 6, 2, 6, 6, 5, 2, 3, 0, 6,
+        };
+
+        """,
+    }
   })
 }

@@ -7,6 +7,7 @@ import ./flips { Flip }
 import ./furthest
 import ./link { Link, Pattern }
 import ./recording { Recording }
+import ./replay
 import ./search
 import ./tables { Action, Tables }
 
@@ -44,7 +45,12 @@ fn summary(link: Link, found: Scored) -> Text {
 
 fn replay_summary(link: Link, tables: Tables, recorded: Recording) -> Text {
   worst = furthest.find(link, tables, recorded)
-  "Furthest from a single flip, holds included: {worst.distance}, on line {worst.line}\n"
+  replayed = replay.run(link, tables, recorded)
+
+  "Replayed harm per sample: {number(replayed.harm_per_sample)}\n"
+    + "Samples expected beyond the allowed jump: "
+    + "{number(replayed.samples_beyond_jump)} of {recorded.sample_count()}\n"
+    + "Furthest from a single flip, holds included: {worst.distance}, on line {worst.line}\n"
 }
 
 fn recording_table(link: Link, recorded: Recording) -> Text {
