@@ -6,6 +6,12 @@ import ./link { LevelId, Link }
 import ./recording { Recording }
 import ./tables { Tables }
 
+// Arithmetic on floats below the normal range is very slow, and a chance that fades through a run
+// of holds can stay there for good. So chances are kept this many times too large, and count as 0
+// once they leave that range. What's lost is too small for any float to show, even at a cost of
+// 1e100.
+const scale = F64(1.0).ldexp(512)
+
 pub data Replay { harm_per_sample: F64, samples_beyond_jump: F64 }
 
 pub fn run(link: Link, tables: Tables, recorded: Recording) -> Replay {
@@ -17,10 +23,13 @@ pub fn run(link: Link, tables: Tables, recorded: Recording) -> Replay {
     }
   }
 
-  Replay { harm_per_sample: harm / F64(recorded.sample_count()), samples_beyond_jump: beyond }
+  Replay {
+    harm_per_sample: harm / F64(recorded.sample_count()) / scale,
+    samples_beyond_jump: beyond / scale,
+  }
 }
 
-// The chance of each action when one level is sent.
+// The chance of each action when one level is sent. Those in `feel` are scaled.
 data Odds { feel: List<F64>, hold: F64 }
 
 fn odds_for(link: Link, tables: Tables, damage_chances: [F64], sent: LevelId) -> Odds {
@@ -28,7 +37,7 @@ fn odds_for(link: Link, tables: Tables, damage_chances: [F64], sent: LevelId) ->
   for received, action in tables.decode {
     chance = damage_chances[tables.encode[sent] ^ received]
     match action {
-      :feel(felt) => feel[felt] += chance
+      :feel(felt) => feel[felt] += chance * scale
       :hold => hold += chance
     }
   }
@@ -36,12 +45,12 @@ fn odds_for(link: Link, tables: Tables, damage_chances: [F64], sent: LevelId) ->
   Odds { feel, hold }
 }
 
-// Returns, for each level, how many of its samples are expected to be felt as each level.
+// Returns, for each level, how many of its samples are expected to be felt as each level, scaled.
 fn times_felt(link: Link, tables: Tables, recorded: Recording) -> List<List<F64>> {
   count = link.levels.size
   damage_chances = link.damage_chances()
   odds = List.filled_by(count, sent => odds_for(link, tables, damage_chances, sent))
-  at_rest = List.filled_by(count, felt => if felt == 0 { 1.0 } else { 0.0 })
+  at_rest = List.filled_by(count, felt => if felt == 0 { scale } else { 0.0 })
   var chances = copy at_rest, times = List.filled(count, List.filled(count, 0.0))
   for line in recorded.lines {
     match line {
@@ -57,8 +66,10 @@ fn times_felt(link: Link, tables: Tables, recorded: Recording) -> List<List<F64>
 simd fn send(odds: Odds, edit chances: [F64], edit times: [F64]) {
   require odds.feel.size == chances.size, times.size == chances.size
 
+  least = F64.smallest_normal() / odds.hold
   for felt in 0..chances.size {
-    chances[felt] = odds.feel[felt] + odds.hold * chances[felt]
+    before = if chances[felt] < least { 0.0 } else { chances[felt] }
+    chances[felt] = odds.feel[felt] + odds.hold * before
     times[felt] += chances[felt]
   }
 }

@@ -34,6 +34,16 @@ test "a run of holds is followed to its end, however long" {
     .is_near(999.0, 1e-9)
 }
 
+test "the smallest chances and the largest costs both count" {
+  var link = even_link(2, [1e-310, 0.0], 0)
+  link.levels[1].costs[0] = 1e100
+  expect run(link, holding(), Recording { lines: [1] })
+    == Replay { harm_per_sample: 1e-310 * 1e100, samples_beyond_jump: 1e-310 }
+
+  link.bit_error_rates[0] = 1.0
+  expect run(link, holding(), Recording { lines: [1, 1] }).harm_per_sample == 1e100
+}
+
 // Returns the expected harm and samples beyond the jump of these lines, by playing every way that
 // those samples can be damaged.
 fn play(link: Link, tables: Tables, lines: [u8?], felt_before: Int) -> (F64, F64) {
