@@ -25,7 +25,7 @@ data Options {
   c_header: Bool,        // print the tables as C, in place of the report
 }
 
-Options is cli.Cli { file as "FILE" }
+Options is cli.Cli { file as "FILE", recording as "--recording FILE" }
 
 data Input {
   written: Draft,

@@ -1,0 +1,175 @@
+#!/usr/bin/env python3
+# Checks what the built program reports of recordings, against the tables that it prints, with
+# arithmetic that shares nothing with the program's.
+import collections
+import json
+import math
+import os
+import random
+import re
+import subprocess
+import time
+from fractions import Fraction
+
+
+def run(link, *options):
+    command = [os.environ["PROGRAM"], "--rounds", "4", "--swaps", "500", *options]
+    result = subprocess.run(command, input=json.dumps(link), capture_output=True, text=True)
+    assert result.returncode in [0, 1], result.stderr
+    return result
+
+
+def run_recorded(link, text):
+    with open("recording.txt", "w", newline="") as file:
+        file.write(text)
+    return run(link, "--recording", "recording.txt")
+
+
+# A sample is its line's number, its level and the level before it, which is None in a new take.
+def read_samples(link, text):
+    pressures = [level["pressure"] for level in link["levels"]]
+    samples, before = [], None
+    for number, line in enumerate(text.split("\n"), 1):
+        sent = None
+        if line.strip():
+            value = Fraction(line)
+            gaps = [abs(pressure * value.denominator - value.numerator) for pressure in pressures]
+            sent = gaps.index(min(gaps))
+            samples.append((number, sent, before))
+        before = sent
+    return samples
+
+
+def write_in(link, samples):
+    held = collections.defaultdict(list)
+    for _, sent, before in samples:
+        held[sent].append(link["levels"][sent]["costs"][before or 0])
+
+    levels = []
+    for sent, level in enumerate(link["levels"]):
+        costs = held[sent] or [max(level["costs"])]
+        levels.append({"frequency": len(held[sent]), "hold_cost": sum(costs) / len(costs), **level})
+    return {**link, "levels": levels}, [len(held[sent]) for sent in range(len(levels))]
+
+
+class Report:
+    def __init__(self, link, text):
+        self.link = link
+        self.summary, *tables = [part.splitlines() for part in text.split("\n\n")]
+        self.rows = {table[0]: [row.split() for row in table[2:]] for table in tables}
+        self.encode = [int(row[2], 2) for row in self.rows["Encode"]]
+        self.decode = [None if row[1] == "hold" else int(row[1]) for row in self.rows["Decode"]]
+
+    def distance(self, sent, felt):
+        return abs(self.link["levels"][sent]["pressure"] - self.link["levels"][felt]["pressure"])
+
+    # Returns each sample's expected harm, and its chance of being beyond the jump.
+    def replay(self, samples):
+        damage = [1]
+        for rate in self.link["bit_error_rates"]:
+            damage = [chance * factor for factor in [1 - rate, rate] for chance in damage]
+        actions = [collections.Counter() for _ in self.encode]
+        for sent, word in enumerate(self.encode):
+            for mask, chance in enumerate(damage):
+                actions[sent][self.decode[word ^ mask]] += chance
+
+        figures = []
+        for _, sent, before in samples:
+            earlier = {0: 1} if before is None else now
+            hold = actions[sent][None]
+            now = collections.Counter({felt: hold * chance for felt, chance in earlier.items()})
+            now.update({felt: chance for felt, chance in actions[sent].items() if felt is not None})
+            costs, limit = self.link["levels"][sent]["costs"], self.link["allowed_jump"]
+            harm = sum(now[felt] * costs[felt] for felt in now)
+            beyond = sum(now[felt] for felt in now if self.distance(sent, felt) > limit)
+            figures.append((harm, beyond))
+        return figures
+
+    def check_replay(self, harm, beyond, count):
+        shown = re.fullmatch(r"Replayed harm per sample: (\S+)", self.summary[4])
+        assert math.isclose(float(shown[1]), harm / count, rel_tol=1e-5)  # Six digits are printed.
+        shown = re.fullmatch(rf"Samples expected .* jump: (\S+) of {count}", self.summary[5])
+        assert math.isclose(float(shown[1]), beyond, rel_tol=1e-5)
+
+    def check_furthest(self, samples):
+        flips = []
+        for line, sent, before in samples:
+            for bit in range(len(self.link["bit_error_rates"])):
+                felt = self.decode[self.encode[sent] ^ 1 << bit]
+                flips.append((self.distance(sent, before or 0 if felt is None else felt), -line))
+        distance, line = max(flips)
+        assert self.summary[6].endswith(f"holds included: {distance}, on line {-line}")
+
+
+# Costs are eighths, so that their sums are exact in any order.
+def make_link(rng, bits, count):
+    pressures = sorted(rng.sample(range(1000), count))
+    has_frequency = rng.random() < 0.3
+    levels = []
+    for sent in pressures:
+        costs = [abs(felt - sent) * rng.randint(1, 24) / 8 for felt in pressures]
+        level = {"pressure": sent, "costs": costs}
+        if has_frequency:
+            level["frequency"] = rng.randint(1, 99)
+        if rng.random() < 0.3:
+            level["hold_cost"] = rng.randint(0, 200)
+        levels.append(level)
+    rates = [rng.choice([0, 1e-7, 0.001, 0.01, 0.2, 0.5, 0.9, 1]) for _ in range(bits)]
+    return {"allowed_jump": rng.randint(0, 400), "bit_error_rates": rates, "levels": levels}
+
+
+def make_recording(rng, link):
+    lines = []
+    for _ in range(rng.randint(1, 60)):
+        near = [level["pressure"] for level in rng.choices(link["levels"], k=2)]
+        number = rng.choice([sum(near) / 2, rng.uniform(-99, 1099), f"{near[0] * 10}E-1"])
+        lines += [""] * rng.choice([0, 0, 0, 0, 0, 1, 2]) + [number] * rng.randint(1, 4)
+    padded = [rng.choice(["{}", " {}\t", "{}\r"]).format(line) for line in lines]
+    return "\n".join(padded) + rng.choice(["", "\n", "\n\n"])
+
+
+def audit(link, text):
+    samples = read_samples(link, text)
+    written_in, counts = write_in(link, samples)
+    result, usual = run_recorded(link, text), run(written_in)
+    assert (result.returncode, result.stderr) == (usual.returncode, usual.stderr)
+    assert re.sub(r"Replayed.*?\n(?=\nEncode)", "", result.stdout, flags=re.DOTALL) == usual.stdout
+    if result.returncode == 1:
+        return False
+
+    report = Report(link, result.stdout)
+    assert report.rows["Recording"] == [
+        [str(sent), str(counts[sent]), f"{level['hold_cost']:g}"]
+        for sent, level in enumerate(written_in["levels"])
+    ]
+    report.check_replay(*map(sum, zip(*report.replay(samples))), len(samples))
+    report.check_furthest(samples)
+    return True
+
+
+# An hour at 1,000 samples a second, in one take, on the largest link. It repeats every second, and
+# no run of holds is likely to last that long, so every second after the first has the same figures.
+def audit_hour(rng, rates):
+    link = {**make_link(rng, 12, 256), "bit_error_rates": rates}
+    second = "".join(f"{500 - 520 * math.cos(math.tau * at / 1000)}\n" for at in range(1000))
+    start = time.monotonic()
+    report = Report(link, run_recorded(link, second * 3600).stdout)
+    print(f"an hour, with a first rate of {rates[0]}: {time.monotonic() - start:.2f} s", flush=True)
+
+    samples = read_samples(link, second * 2)
+    figures = report.replay(samples)
+    totals = [sum(column[:1000]) + 3599 * sum(column[1000:]) for column in zip(*figures)]
+    report.check_replay(*totals, 3_600_000)
+    report.check_furthest(samples)
+
+
+rng = random.Random(1)
+audited = 0
+for _ in range(150):
+    bits = rng.randint(1, 7)
+    link = make_link(rng, bits, rng.randint(1, min(2**bits, 24)))
+    audited += audit(link, make_recording(rng, link))
+assert audited >= 100, audited
+
+audit_hour(rng, [0.002 * bit for bit in range(1, 13)])
+audit_hour(rng, [1e-40] * 12)
