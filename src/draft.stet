@@ -30,8 +30,27 @@ pub Draft is Json
 
 pub fn parse(input: [u8]) -> Draft { json.decode_strict<Draft>(input) }
 
-// A draft that leaves nothing out.
+// Whether the link has every number that was written, just as it was written.
+pub spec fn is_kept_in(written: Draft, link: Link) -> Bool {
+  link.allowed_jump == written.allowed_jump
+    and identical(link.bit_error_rates, written.bit_error_rates)
+    and link.levels.size == written.levels.size
+    and every id, level in written.levels {
+      kept = link.levels[id]
+      kept.pressure == level.pressure
+        and identical(kept.costs, level.costs)
+        and (if level.frequency is some(frequency) { identical(kept.frequency, frequency) })
+        and (if level.hold_cost is some(hold_cost) { identical(kept.hold_cost, hold_cost) })
+    }
+}
+
+pub spec fn leaves_nothing_out(written: Draft) -> Bool {
+  every level in written.levels { level.frequency is not none and level.hold_cost is not none }
+}
+
 pub fn of(link: Link) -> Draft {
+  claim is_kept_in(result, link) and leaves_nothing_out(result)
+
   levels = link.levels.map(level => DraftLevel {
     pressure: level.pressure,
     frequency: level.frequency,

@@ -3,7 +3,7 @@
 import cli
 import io
 import system
-import ./draft { Draft }
+import ./draft { Draft, is_kept_in, leaves_nothing_out }
 import ./header
 import ./link { Link }
 import ./measure
@@ -34,6 +34,13 @@ data Input {
 }
 
 fn read_input(options: Options) -> Input {
+  claim if succeeds {
+    is_kept_in(result.written, result.link) and match result.recorded {
+      some(samples) => identical(result.link, measure.fill_in(result.written, samples))
+      none => leaves_nothing_out(result.written)
+    }
+  }
+
   text = io.reader_or_stdin(options.file?.path()).read_all()
   file = options.recording else {
     given = link.parse(text)
@@ -79,6 +86,11 @@ fn main() -> u8 {
     any search.run(searched, _) returned some(best) {
       identical(shown, searched) and identical(tables, best)
     }
+  }
+
+  // The recording that's replayed is the one that the link was measured by.
+  claim before report.text(shown, _, _, replayed) {
+    any read_input returned input { identical(shown, input.link) and replayed == input.recorded }
   }
 
   claim before io.with_stdout(_) { search.run returned some(_) }

@@ -1,15 +1,30 @@
 // Fills in the numbers that a draft leaves out, from a recording.
-import ./draft { Draft }
+import ./draft { Draft, is_kept_in }
 import ./link { Amount, Level, Link }
-import ./recording { Recording }
+import ./recording { Recording, samples_of }
 
 pub fn fill_in(written: Draft, recorded: Recording) -> Link {
+  claim is_kept_in(written, result)
+  claim every id, level in written.levels {
+    if level.frequency is none {
+      result.levels[id].frequency == F64(samples_of(recorded.lines, id))
+    }
+  }
+
+  // Holding is never priced above the worst that could be held.
+  claim every id, level in written.levels {
+    if level.hold_cost is none {
+      any cost in level.costs { result.levels[id].hold_cost <= cost }
+    }
+  }
+
+  samples = recorded.samples_by_level(written.levels.size)
   counts = count_steps(recorded, written.levels.size)
   levels = List.filled_by(written.levels.size, id => {
     level = written.levels[id]
     Level {
       pressure: level.pressure,
-      frequency: level.frequency else F64(counts[id].sum()),
+      frequency: level.frequency else F64(samples[id]),
       costs: level.costs,
       hold_cost: level.hold_cost else hold_cost(level.costs, counts[id]),
     }
@@ -30,8 +45,15 @@ fn count_steps(recorded: Recording, level_count: Size) -> List<List<Size>> {
 
 // Returns the average of one level's costs, each taken `counts` times, or the largest if none is.
 fn hold_cost(costs: [Amount], counts: [Size]) -> Amount {
+  require costs.size == counts.size, costs.size > 0
+  claim any cost in costs { result <= cost }
+
   var total = 0.0, least = F64.infinity(), most = 0.0
   for before, cost in costs {
+    invariant any other in costs { most <= other }
+    invariant least >= 0.0 and total >= 0.0
+    invariant counts[..before].sum() == 0 or least <= most
+
     if counts[before] == 0 { continue }
     total += F64(counts[before]) * cost
     (least, most) = (min(least, cost), max(most, cost))

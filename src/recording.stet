@@ -11,9 +11,18 @@ pub data Recording { lines: List<Line> }
 
 pub fn Recording.sample_count(self) -> Int { @lines.count(line => line is not none) }
 
+pub spec fn samples_of(lines: [Line], level: Int) -> Int {
+  lines.count(line => line is some(sent) and sent == level)
+}
+
 pub fn Recording.samples_by_level(self, level_count: Size) -> List<Size> {
+  claim result.size == level_count
+  claim every level, count in result { count == samples_of(@lines, level) }
+
   var counts = List.filled(level_count, Size(0))
-  for line in @lines {
+  for at, line in @lines {
+    invariant every level, count in counts { count == samples_of(@lines[..at], level) }
+
     if line is some(level) { counts[level] += 1 }
   }
 

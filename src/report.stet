@@ -9,10 +9,16 @@ import ./link { Link, Pattern }
 import ./recording { Recording }
 import ./replay
 import ./search
-import ./tables { Action, Tables }
+import ./tables { Action, Tables, keeps_rules }
 
 pub fn text(link: Link, found: Scored, worst_count: Size, recorded: Recording? = none) -> Text {
   proved require is_sound(link, found) and has_best_actions(link, found.tables)
+
+  // The tables that are replayed are the ones that are printed.
+  claim before replay.run(_, used, _) { identical(used, found.tables) }
+  claim before furthest.find(_, used, _) { identical(used, found.tables) }
+  claim before encode_table(_, shown) { identical(shown, found.tables) }
+  claim before decode_table(_, shown) { identical(shown, found.tables) }
 
   var opening = summary(link, found)
   if recorded is some(samples) {
@@ -44,6 +50,8 @@ fn summary(link: Link, found: Scored) -> Text {
 }
 
 fn replay_summary(link: Link, tables: Tables, recorded: Recording) -> Text {
+  proved require keeps_rules(link, tables)
+
   worst = furthest.find(link, tables, recorded)
   replayed = replay.run(link, tables, recorded)
 
