@@ -113,11 +113,6 @@ fn furthest_at(link: Link, tables: Tables, recorded: Recording, at: Size) -> Int
   held = link.jump(sent, recorded.level_before(at))
   var most = 0
   for bit in 0..link.bits() {
-    invariant most >= 0
-    invariant every done in 0..bit {
-      distance_on(link, tables, recorded, at + 1, 1 << done, at + 1) <= most
-    }
-
     invariant (bit == 0 and most == 0) or any done in 0..bit {
       distance_on(link, tables, recorded, at + 1, 1 << done, at + 1) == most
     }

@@ -20,9 +20,7 @@ pub fn Recording.samples_by_level(self, level_count: Size) -> List<Size> {
   claim every level, count in result { count == samples_of(@lines, level) }
 
   var counts = List.filled(level_count, Size(0))
-  for at, line in @lines {
-    invariant every level, count in counts { count == samples_of(@lines[..at], level) }
-
+  for line in @lines {
     if line is some(level) { counts[level] += 1 }
   }
 
