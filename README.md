@@ -8,6 +8,7 @@ the previous level, and the worst outcomes of a single flipped bit.
     ./gentle examples/fingertip.json
     ./gentle examples/fingertip.json --rounds 64 --swaps 200000 --seed 7 --worst 3
     ./gentle examples/fingertip.json --c-header
+    ./gentle examples/unmeasured.json --recording examples/grasp.txt
 
 The first report begins like this, and goes on to the tables:
 
@@ -18,7 +19,7 @@ The first report begins like this, and goes on to the tables:
 
 The "largest jump" leaves holds out, and a held level can be further from the true pressure than that.
 Here, one flip can leave the wearer feeling a pressure of 0 when 100 was sent. Neither a hold nor a run
-of holds is limited.
+of holds is limited. To see what they do, [replay a recording](#using-a-recording).
 
 If you write the receiver's firmware, start its previous level at level 0. That's what is felt if the
 first sample is held.
@@ -35,9 +36,52 @@ The input is JSON, from a file or standard input, as in [examples/fingertip.json
 | `bit_error_rates` | The chance that each bit flips, lowest bit first. Flips are independent, and as likely for a 0 as for a 1. The list's length, 1 to 12, is the codewords' |
 | `levels` | 1 to 256 levels, lightest first. They're numbered from 0 |
 | a level's `pressure` | A whole number, in the same unit as `allowed_jump` |
-| its `frequency` | How often it's sent, as a count or a share |
+| its `frequency` | How often it's sent, as a count or a share. A recording can measure it |
 | its `costs` | The harm of feeling each level when this one was sent. Its own entry is 0 |
-| its `hold_cost` | The harm of still feeling the previous level when this one was sent. From a recording, that's the average of its `costs` for the levels that came just before it |
+| its `hold_cost` | The harm of still feeling the previous level when this one was sent. A recording can measure it |
+
+## Using a recording
+`--recording FILE` measures the link by real pressures, and replays them through the tables.
+
+    ./gentle examples/unmeasured.json --recording examples/grasp.txt
+
+The file has one pressure on each line, in time order, written as a JSON number. Decimals and negatives
+are allowed, and spaces, tabs and a carriage return around it are ignored. Blank lines separate takes,
+and each take starts from level 0. A sample is sent as the level with the nearest pressure, or the
+lighter of two that tie. A file with no samples is refused, and so is a line that isn't a number.
+
+The link may then leave out these. Numbers that it does give are used as written.
+- `frequency`, for all levels or for none. It's then the level's number of samples.
+- `hold_cost`, for any level. It's then the average, over that level's samples, of its `costs` entry for
+  the previous sample's level. A level with no samples gets the largest of its `costs`.
+
+The tables are those that you'd get by writing the measured numbers in. The summary gains three lines,
+and a table follows it with each level's samples and the `hold_cost` that was used, to six digits:
+
+    Replayed harm per sample: 0.0389011
+    Samples expected beyond the allowed jump: 0.00374811 of 22
+    Furthest from a single flip, holds included: 100, on line 19
+
+    Recording
+    level  samples  hold_cost
+        0        8        7.5
+        1        2        1.5
+        2        2          1
+        3        4        0.5
+        4        2          2
+        5        4        1.5
+
+The first two are expectations at the link's error rates, with any number of flips and no random draws.
+A hold keeps the level that was last felt, even a wrong or held one. A sample's harm is the `costs`
+entry for the level that's then felt, so `hold_cost` plays no part, and a held sample can be beyond the
+jump too.
+
+The third is the furthest that one flipped bit, even one whose rate is 0, can put the felt level's
+pressure from the sent one's, and the earliest line where it does. Lines count from 1, with the blank
+ones. Here the hand lets go on line 19, and a hold would leave the wearer still feeling 100.
+
+The replay only reports, and never chooses or refuses tables. With `--c-header`, only the header is
+printed. On the largest link, an hour at 1,000 samples a second adds 1 to 3 s and about 10 MB.
 
 ## The search
 Each round swaps codewords by simulated annealing, with every spare pattern given its best action.
@@ -47,8 +91,8 @@ tables, and with no spare bit it can miss acceptable ones, so more rounds and sw
 Rounding hides gains below about 10^-15 of the largest cost from the search. So to mark a sensation as
 never wanted, give it about a million times the usual cost. With 1e18, the swaps may gain nothing, and
 leave many times the harm that they could have. If the largest number among all the `costs` and
-`hold_cost`s is over 1e12 times the smallest one above 0, a line on standard error says so, and names
-both with their levels. The search then runs as usual.
+written `hold_cost`s is over 1e12 times the smallest one above 0, a line on standard error says so, and
+names both with their levels. The search then runs as usual.
 
 For speed, most swaps are refused from a lower bound, and the rest are rescored from a sketch that has
 eight risks for each pattern (src/sketch.stet). If rounding could tip a decision, as when two layouts
@@ -92,14 +136,20 @@ time, and it isn't proved that a run never panics.
   jump and cost. They're ranked by cost, jump, level and bit, with no repeats, and an uncorrected flip
   is only left out if the list is full of ones that rank above it.
 - **Swaps.** A swap moves at most two levels, and leaves each level its own codeword.
-- **The warning.** A link is warned of before it's searched, once, exactly when its largest cost is over
-  the limit that its smallest one above 0 sets. Other input gets no warning. The two costs are rightly
-  found, each with the lightest level that has it (src/spread.stet). That the limit is 1e12 times the
-  smallest is only tested.
+- **The warning.** A link is warned of before it's searched, once, exactly when its largest written cost
+  is over the limit that its smallest one above 0 sets. Other input gets no warning. The two costs are
+  rightly found, each with the lightest level that has it (src/spread.stet). That the limit is 1e12
+  times the smallest is only tested.
+- **Measuring.** The link that's searched has every written number just as it was written, so all of the
+  above holds with a recording too. A measured `frequency` is the level's number of samples, and a
+  measured `hold_cost` is never above the largest of its `costs`. That it's the average is only tested.
+- **The furthest flip.** No single flip anywhere in the recording, held or not, leaves the wearer further
+  out, on that line or any other. One on the named line reaches it, and none of an earlier sample does
+  (src/furthest.stet). The tables that are replayed are the ones that are printed.
 
 Harms in these proofs are 64-bit floats that are added up in a fixed order. So two actions or tables
 whose exact harms differ only by rounding may be ranked either way. The proofs start from the link
-once it's been read, and end before anything is turned into text.
+and the recording's levels once they've been read, and end before anything is turned into text.
 
 ## What's only tested
 - Incremental scores agree with scoring afresh, apart from rounding, and no swap adds less harm than
@@ -116,6 +166,12 @@ once it's been read, and end before anything is turned into text.
   each pattern's best action gives the least harm for the table as a whole.
 - The warning's limit and wording, on costs of every size, and that it leaves standard output and the
   exit code alone, even if it can't be written (test/huge_costs.py).
+- The replayed harm and the samples beyond the jump agree, apart from rounding, with playing every way
+  that a short recording can be damaged. One test follows a run of 100,000 holds.
+- Reading a recording, each sample's nearest level, and the measured `hold_cost`. test/recordings.py
+  checks that the built program prints the same as with the measured numbers written in, and recomputes
+  the added figures from the printed tables, on random recordings. It also recomputes those of an hour's
+  replay on the largest link.
 - Reading the input, the summary's largest jump and counts of flips, and printing. test/audit.py
   recomputes every number in the built program's reports and headers, with its own arithmetic, on
   random links and one of the largest size.

@@ -302,7 +302,7 @@ const bare = """
 
 const two_takes = "\r\n-0.4\r\n2.5\r\n 2.6\t\r\n1.2e2\r\n\r\n\r\n35.5\r\n12.5"
 
-fn run_recorded(input: Str, pressures: Str, options: Str = "") -> CommandResult {
+fn run_recorded(input: [u8], pressures: [u8], options: Str = "") -> CommandResult {
   write_file("grasp.txt", pressures)
   run_command("--recording grasp.txt {options}", input)
 }
@@ -504,17 +504,9 @@ test "the furthest flip may be on a bit that never flips" with scenarios {
   })
 }
 
-const bare_fingertip = """
-  \{"allowed_jump": 40, "bit_error_rates": [0.002, 0.004, 0.01, 0.03], "levels": [
-    \{"pressure": 0, "costs": [0, 2, 5, 12, 30, 60]},
-    \{"pressure": 5, "costs": [3, 0, 1, 4, 15, 40]},
-    \{"pressure": 15, "costs": [10, 2, 0, 1, 6, 25]},
-    \{"pressure": 30, "costs": [25, 9, 2, 0, 2, 12]},
-    \{"pressure": 60, "costs": [60, 30, 12, 4, 0, 3]},
-    \{"pressure": 100, "costs": [120, 80, 45, 20, 6, 0]}]}
-  """
-
-const grasp = "0 0 1 0 4 6 14 16 28 33 31 30 58 62 97 100 104 99 0 0 1 0 ".replace(" ", "\n")
+// These are README.md's example.
+const bare_fingertip: [u8] = embed "../examples/unmeasured.json"
+const grasp: [u8] = embed "../examples/grasp.txt"
 
 test "a grasp's whole report" with scenarios {
   with_tool(() => {
