@@ -110,7 +110,7 @@ to twice as long.
 | 16 | 6 | 32 rounds of 500,000 swaps | 0.6 s | 2.9 MB |
 | 32 | 8 | the same | 1.7 s | 2.9 MB |
 | 64 | 10 | the same | 5.0 s | 3.5 MB |
-| 256 | 12 | the default | 1.4 s | 7.8 MB |
+| 256 | 12 | the default | 1.4 s | 8.4 MB |
 
 ## What's proved
 Each of these holds for every link, on any run that finishes. Overflow and indexes are checked at run
