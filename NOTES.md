@@ -22,6 +22,8 @@ None.
     The replay never chooses or refuses tables.
 11. A recording gives the same tables as writing in its measured numbers, unrounded, under every rule
     above. Numbers that are written are used as written.
+12. In any tables printed with `--dead-line`, level 0 is sent as the given pattern, and that pattern is
+    felt as level 0.
 
 ## Other rules
 - A jump that equals the limit is allowed.
@@ -55,3 +57,7 @@ None.
   written still can't all be 0.
 - If the link and the recording are both wrong, only the link's error is given. Only the first line that
   isn't a number is named.
+- `--dead-line` gives the tables that the same search gives without it, with the same bits inverted in
+  every pattern. The expected harm keeps all its digits, so rounding can't lift it above plain binary's.
+- A wrong `--dead-line` pattern is only reported once the link and any recording have been read without
+  an error.
