@@ -3,9 +3,10 @@
 import cli
 import io
 import system
+import ./dead_line
 import ./draft { Draft, is_kept_in, leaves_nothing_out }
 import ./header
-import ./link { Link }
+import ./link { Link, Pattern }
 import ./measure
 import ./recording { Recording }
 import ./report
@@ -18,6 +19,7 @@ type Rounds = u16 where it >= 1
 data Options {
   file: cli.File?,       // the link, in JSON. Without it, standard input is read
   recording: cli.File?,  // pressures, one on each line, to measure the link by and replay
+  dead_line: Text?,      // what a dead line delivers, such as 0000, to use as level 0's codeword
   rounds: Rounds = 16,   // how many times to start the search afresh
   swaps: u32 = 50_000,   // how many swaps to try in each round
   seed: Int = 1,         // another seed gives another search
@@ -25,7 +27,9 @@ data Options {
   c_header: Bool,        // print the tables as C, in place of the report
 }
 
-Options is cli.Cli { file as "FILE", recording as "--recording FILE" }
+Options is cli.Cli {
+  file as "FILE", recording as "--recording FILE", dead_line as "--dead-line PATTERN"
+}
 
 data Input {
   written: Draft,
@@ -53,6 +57,10 @@ fn read_input(options: Options) -> Input {
   recorded = parser.finish()
   given = measure.fill_in(written, recorded)
   Input { written, link: given, recorded }
+}
+
+fn wrong_pattern(given: Link) -> Text {
+  "--dead-line must be one 0 or 1 for each bit, and the link has {given.bits()}"
 }
 
 fn nothing_found(given: Link) -> Text {
@@ -111,16 +119,22 @@ fn main() -> u8 {
   options = cli.read<Options>("gentle") catch e { return cli.report(e) }
   input = read_input(options) catch e { return report_error(2, "{e}") }
   given = input.link
+  var dead: Pattern? = none
+  if options.dead_line is some(text) {
+    dead = dead_line.parse(given, text) else return report_error(2, wrong_pattern(given))
+  }
+
   if spread.too_wide(input.written) is some(wide) {
     io.print_error("gentle: warning: {huge_cost_warning(wide)}")
   }
 
   effort = Effort { rounds: options.rounds, swaps: options.swaps, seed: options.seed }
   found = search.run(given, effort) else return report_error(1, nothing_found(given))
+  chosen = if dead is some(pattern) { dead_line.pin(found, pattern) } else { found }
   output = if options.c_header {
-    header.text(given, found)
+    header.text(given, chosen)
   } else {
-    report.text(given, found, options.worst, input.recorded)
+    report.text(given, chosen, options.worst, input.recorded)
   }
 
   io.with_stdout(print => print(output)) catch e {
