@@ -1,12 +1,27 @@
 // The best accepted tables so far. Whatever the search proposes has to get in through here.
 import ./link { Link }
-import ./tables { Tables, expected_harm, keeps_rules }
+import ./tables { Tables, expected_harm, is_inversion, keeps_rules }
 
 pub data Scored { tables: Tables, harm: F64 }
 
 // Whether the tables keep the rules on this link, and the harm beside them is theirs.
 pub spec fn is_sound(link: Link, scored: Scored) -> Bool {
   keeps_rules(link, scored.tables) and identical(scored.harm, expected_harm(link, scored.tables))
+}
+
+// Whether they're sound, except that the harm may have been added up before some bits were
+// inverted. `inversion_keeps_harms` shows that it's then still the sum of these tables' own terms.
+pub spec fn is_printable(link: Link, scored: Scored) -> Bool {
+  is_sound(link, scored)
+    or (keeps_rules(link, scored.tables) and any before: Scored {
+      is_sound(link, before)
+        and identical(scored.harm, before.harm)
+        and is_inversion(
+          before.tables,
+          scored.tables,
+          before.tables.encode[0] ^ scored.tables.encode[0],
+        )
+    })
 }
 
 // Whether nothing is lost by passing over `tables`: they break a rule, or what's kept costs no

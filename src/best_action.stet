@@ -81,6 +81,46 @@ pub proof fn only_codewords_can_clash(link: Link, tables: Tables) {
   }
 }
 
+pub proof fn inversion_keeps_best_actions(
+  link: Link,
+  before: Tables,
+  after: Tables,
+  mask: Pattern,
+) {
+  require is_complete(link, before), has_best_actions(link, before)
+  require is_inversion(before, after, mask)
+  claim has_best_actions(link, after)
+
+  prove every received, action in after.decode {
+    after.encode.has(received) or is_best_action(link, after.encode, received, action)
+  } by {
+    inversion_keeps_choices(link, before, after, mask, received)
+  }
+}
+
+proof fn inversion_keeps_choices(
+  link: Link,
+  before: Tables,
+  after: Tables,
+  mask: Pattern,
+  received: Pattern,
+) {
+  require before.encode.size == link.levels.size, is_inversion(before, after, mask)
+  claim after.encode.has(received) == before.encode.has(received ^ mask)
+  claim identical(
+    arrivals_at(link, after.encode, received),
+    arrivals_at(link, before.encode, received ^ mask),
+  )
+  claim every felt in 0..link.levels.size {
+    may_feel(link, after.encode, received, felt)
+      == may_feel(link, before.encode, received ^ mask, felt)
+  }
+
+  prove every sent, word in after.encode {
+    word ^ received == before.encode[sent] ^ (received ^ mask)
+  }
+}
+
 // Whether, for each sender, no level costs less than its band's floor.
 spec fn are_least_costs(link: Link, least_costs: [Floors]) -> Bool {
   least_costs.size == link.levels.size and every sent, least in least_costs {

@@ -22,7 +22,7 @@ test "pinned tables are those that their codewords get afresh, and do the same h
   before = decoder.complete(link, any_codewords(edit rng, link))
   pattern = rng.below(1 << bits)
 
-  after = pin(Scored { tables: before, harm: before.harm(link) }, pattern)
+  after = pin(link, Scored { tables: before, harm: before.harm(link) }, pattern)
   expect after.tables.encode[0] == pattern and after.tables.decode[pattern] == :feel(0)
   expect after.tables == decoder.complete(link, after.tables.encode)
   expect after.tables.is_acceptable(link) == before.is_acceptable(link)

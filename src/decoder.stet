@@ -7,7 +7,7 @@ import ./layout { Layout, Window }
 import ./link { Amount, Link, Pattern, chance_of, is_within_jump, max_levels, share_of }
 import ./tables {
   Action, Tables, cost_of, decodes_exactly, is_complete, keeps_rules, has_own_codewords, is_gentle,
-  flips_are_gentle,
+  flips_are_gentle, is_inversion,
 }
 
 // Levels are ruled out, or have their harms added up, a band at a time.

@@ -69,6 +69,19 @@ pub proof fn every_outcome_counts(link: Link, tables: Tables, sent: LevelId, rec
   }
 }
 
+// Inverting bits only changes the order of the harm's terms.
+pub proof fn inversion_keeps_harms(link: Link, before: Tables, after: Tables, mask: Pattern) {
+  require is_complete(link, before), is_inversion(before, after, mask), mask < before.decode.size
+  claim every sent in 0..after.encode.size {
+    every received in 0..after.decode.size {
+      identical(
+        harm_from(link, after, sent, received),
+        harm_from(link, before, sent, received ^ mask),
+      )
+    }
+  }
+}
+
 // No harm is counted for a sample that arrives undamaged.
 pub proof fn clean_link_is_harmless(link: Link, tables: Tables) {
   require keeps_rules(link, tables), never_flips(link)

@@ -1,12 +1,12 @@
 // The tables as a C header, for the firmware at each end of the link.
-import ./best { Scored, is_sound }
+import ./best { Scored, is_printable }
 import ./decoder { has_best_actions }
 import ./link { Link }
 
 const entries_per_line = 16
 
 pub fn text(link: Link, found: Scored) -> Text {
-  proved require is_sound(link, found) and has_best_actions(link, found.tables)
+  proved require is_printable(link, found) and has_best_actions(link, found.tables)
 
   // One past the last level stands for a hold, so a single comparison guards the use of an entry.
   hold = link.levels.size

@@ -3,7 +3,8 @@
 import cli
 import io
 import system
-import ./dead_line
+import ./best { Scored }
+import ./dead_line { is_pinned }
 import ./draft { Draft, is_kept_in, leaves_nothing_out }
 import ./header
 import ./link { Link, Pattern }
@@ -12,6 +13,7 @@ import ./recording { Recording }
 import ./report
 import ./search { Effort }
 import ./spread { Spread, is_too_wide }
+import ./tables { is_inversion }
 
 type Rounds = u16 where it >= 1
 
@@ -82,17 +84,31 @@ fn report_error(exit_code: u8, message: Str) -> u8 {
   io.report(exit_code, "gentle: {system.unquoted_line(message)}")
 }
 
+// Without a dead line, the search's tables are shown as they are. With one, they have its pattern
+// for level 0, and only differ by inverted bits.
+spec fn is_as_asked(options: Options, given: Link, found: Scored, shown: Scored) -> Bool {
+  text = options.dead_line else return identical(shown, found)
+  dead_line.parse(given, text) is some(pattern)
+    and is_pinned(shown.tables, pattern)
+    and found.tables.encode.get(0) is some(word)
+    and is_inversion(found.tables, shown.tables, word ^ pattern)
+    and identical(shown.harm, found.harm)
+}
+
 fn main() -> u8 {
-  // The tables that are shown are those that the search returned, and none are if it found none.
-  claim before header.text(shown, tables) {
-    any search.run(searched, _) returned some(best) {
-      identical(shown, searched) and identical(tables, best)
+  // The tables that are shown come from those that the search returned, and none are if it found
+  // none.
+  claim before header.text(shown, chosen) {
+    any search.run(searched, _) returned some(found) {
+      identical(shown, searched)
+        and any cli.read<Options> returned options { is_as_asked(options, shown, found, chosen) }
     }
   }
 
-  claim before report.text(shown, tables, _, _) {
-    any search.run(searched, _) returned some(best) {
-      identical(shown, searched) and identical(tables, best)
+  claim before report.text(shown, chosen, _, _) {
+    any search.run(searched, _) returned some(found) {
+      identical(shown, searched)
+        and any cli.read<Options> returned options { is_as_asked(options, shown, found, chosen) }
     }
   }
 
@@ -116,6 +132,9 @@ fn main() -> u8 {
 
   claim io.print_error.calls.size <= 1
 
+  // A wrong pattern gets no search and no warning.
+  claim if dead_line.parse returned none { search.run never called and io.print_error never called }
+
   options = cli.read<Options>("gentle") catch e { return cli.report(e) }
   input = read_input(options) catch e { return report_error(2, "{e}") }
   given = input.link
@@ -130,7 +149,7 @@ fn main() -> u8 {
 
   effort = Effort { rounds: options.rounds, swaps: options.swaps, seed: options.seed }
   found = search.run(given, effort) else return report_error(1, nothing_found(given))
-  chosen = if dead is some(pattern) { dead_line.pin(found, pattern) } else { found }
+  chosen = if dead is some(pattern) { dead_line.pin(given, found, pattern) } else { found }
   output = if options.c_header {
     header.text(given, chosen)
   } else {

@@ -1,7 +1,7 @@
 // The tables and their worst single flips, as text for people to read.
 import printf
 import unicode
-import ./best { Scored, is_sound }
+import ./best { Scored, is_printable }
 import ./decoder { has_best_actions }
 import ./flips { Flip }
 import ./furthest
@@ -12,7 +12,7 @@ import ./search
 import ./tables { Action, Tables, keeps_rules }
 
 pub fn text(link: Link, found: Scored, worst_count: Size, recorded: Recording? = none) -> Text {
-  proved require is_sound(link, found) and has_best_actions(link, found.tables)
+  proved require is_printable(link, found) and has_best_actions(link, found.tables)
 
   // The tables that are replayed are the ones that are printed.
   claim before replay.run(_, used, _) { identical(used, found.tables) }

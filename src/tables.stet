@@ -54,6 +54,29 @@ pub spec fn keeps_rules(link: Link, tables: Tables) -> Bool {
     and flips_are_gentle(link, tables)
 }
 
+// Whether `after` is `before` with the mask's bits inverted in every pattern, sent or received.
+pub spec fn is_inversion(before: Tables, after: Tables, mask: Pattern) -> Bool {
+  after.encode.size == before.encode.size
+    and after.decode.size == before.decode.size
+    and (every level, word in after.encode { word == before.encode[level] ^ mask })
+    and (every received, action in after.decode { before.decode.get(received ^ mask) == action })
+}
+
+pub proof fn inversion_keeps_rules(link: Link, before: Tables, after: Tables, mask: Pattern) {
+  require keeps_rules(link, before), is_inversion(before, after, mask), mask < before.decode.size
+  claim keeps_rules(link, after)
+
+  prove is_complete(link, after)
+  prove decodes_exactly(after)
+  prove every id, word in after.encode {
+    every bit in 0..link.bit_error_rates.size { is_gentle(link, after, id, word ^ (1 << bit)) }
+  } by {
+    prove word ^ (1 << bit) < after.decode.size
+    prove (word ^ (1 << bit)) ^ mask == before.encode[id] ^ (1 << bit)
+    prove is_gentle(link, before, id, before.encode[id] ^ (1 << bit))
+  }
+}
+
 // Decides whether tables may be used. It takes nothing on trust from the code that made them.
 pub fn Tables.is_acceptable(self, link: Link) -> Bool {
   claim result == keeps_rules(link, self)
