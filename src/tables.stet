@@ -73,7 +73,6 @@ pub proof fn inversion_keeps_rules(link: Link, before: Tables, after: Tables, ma
   } by {
     prove word ^ (1 << bit) < after.decode.size
     prove (word ^ (1 << bit)) ^ mask == before.encode[id] ^ (1 << bit)
-    prove is_gentle(link, before, id, before.encode[id] ^ (1 << bit))
   }
 }
 
