@@ -182,8 +182,8 @@ def audit_header(link, header, encode, decode):
     assert arrays == {"gentle_encode": encode, "gentle_decode": actions}
 
 
-def audit(link, worst):
-    result = run(link, "--worst", str(worst))
+def audit(link, worst, *options):
+    result = run(link, "--worst", str(worst), *options)
     if result.returncode == 1:
         assert result.stdout == "", result.stderr
         assert 2 * len(link["levels"]) > 2 ** len(link["bit_error_rates"]), result.stderr
@@ -194,7 +194,19 @@ def audit(link, worst):
     code, decode = audit_tables(link, encode_rows, decode_rows)
     audit_harms(link, code, decode, summary[:2])
     audit_flips(code, decode, summary[2:], flip_rows, worst)
-    audit_header(link, run(link, "--c-header").stdout, code.encode, decode)
+    audit_header(link, run(link, "--c-header", *options).stdout, code.encode, decode)
+    return True
+
+
+def audit_dead_line(link, pattern):
+    usual, pinned = run(link), run(link, "--dead-line", pattern)
+    assert (pinned.returncode, pinned.stderr) == (usual.returncode, usual.stderr)
+    if not audit(link, 9999, "--dead-line", pattern):
+        return False
+
+    summary, encode_rows, decode_rows, _ = read_report(pinned.stdout)
+    assert encode_rows[0][2] == pattern and [pattern, "0"] in decode_rows
+    assert summary == read_report(usual.stdout)[0]
     return True
 
 
@@ -211,3 +223,10 @@ assert sum(audit(make_odd_link(rng, *any_size(rng)), rng.randint(0, 30)) for _ i
 
 # Each kind of flip, and each wording of the plain binary line, came up often.
 assert len(seen) == 5 and min(seen.values()) >= 20, seen
+
+audited = 0
+for make in [make_link, make_odd_link] * 40:
+    bits, count = any_size(rng)
+    audited += audit_dead_line(make(rng, bits, count), f"{rng.getrandbits(bits):0{bits}b}")
+assert audited >= 50, audited
+assert audit_dead_line(make_link(rng, 12, 256), "111111111111")

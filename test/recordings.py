@@ -19,10 +19,10 @@ def run(link, *options):
     return result
 
 
-def run_recorded(link, text):
+def run_recorded(link, text, *options):
     with open("recording.txt", "w", newline="") as file:
         file.write(text)
-    return run(link, "--recording", "recording.txt")
+    return run(link, "--recording", "recording.txt", *options)
 
 
 # A sample is its line's number, its level and the level before it, which is None in a new take.
@@ -128,10 +128,10 @@ def make_recording(rng, link):
     return "\n".join(padded) + rng.choice(["", "\n", "\n\n"])
 
 
-def audit(link, text):
+def audit(link, text, *options):
     samples = read_samples(link, text)
     written_in, counts = write_in(link, samples)
-    result, usual = run_recorded(link, text), run(written_in)
+    result, usual = run_recorded(link, text, *options), run(written_in, *options)
     assert (result.returncode, result.stderr) == (usual.returncode, usual.stderr)
     assert re.sub(r"Replayed.*?\n(?=\nEncode)", "", result.stdout, flags=re.DOTALL) == usual.stdout
     if result.returncode == 1:
@@ -173,3 +173,11 @@ assert audited >= 100, audited
 
 audit_hour(rng, [0.002 * bit for bit in range(1, 13)])
 audit_hour(rng, [1e-40] * 12)
+
+audited = 0
+for _ in range(40):
+    bits = rng.randint(1, 7)
+    link = make_link(rng, bits, rng.randint(1, min(2**bits, 24)))
+    pattern = f"{rng.getrandbits(bits):0{bits}b}"
+    audited += audit(link, make_recording(rng, link), "--dead-line", pattern)
+assert audited >= 25, audited
