@@ -8,6 +8,7 @@ the previous level, and the worst outcomes of a single flipped bit.
     ./gentle examples/fingertip.json
     ./gentle examples/fingertip.json --rounds 64 --swaps 200000 --seed 7 --worst 3
     ./gentle examples/fingertip.json --c-header
+    ./gentle examples/fingertip.json --dead-line 0000
     ./gentle examples/unmeasured.json --recording examples/grasp.txt
 
 The first report begins like this, and goes on to the tables:
@@ -39,6 +40,29 @@ The input is JSON, from a file or standard input, as in [examples/fingertip.json
 | its `frequency` | How often it's sent, as a count or a share. A recording can measure it |
 | its `costs` | The harm of feeling each level when this one was sent. Its own entry is 0 |
 | its `hold_cost` | The harm of still feeling the previous level when this one was sent. A recording can measure it |
+
+## Making a dead line feel like no touch
+When a wire breaks or the fingertip loses power, the same pattern arrives on every sample. In the first
+example's tables, `0000` is the firmest level. `--dead-line PATTERN` makes that pattern level 0's
+codeword, so that it's felt as level 0:
+
+    ./gentle examples/fingertip.json --dead-line 0000
+
+    Encode
+    level  pressure  codeword
+        0         0      0000
+        1         5      1010
+        2        15      1110
+        3        30      1011
+        4        60      1101
+        5       100      0101
+
+Write PATTERN as patterns are printed, with one `0` or `1` for each of the link's bits and bit 0 on the
+right. Any such pattern will do, and anything else is refused before the search. The option also works
+with `--c-header` and `--recording`.
+
+It adds no expected harm. The search runs as usual, and then the same bits are inverted in every pattern
+of both tables, which changes no outcome's chance. The line about plain binary codewords stays as it is.
 
 ## Using a recording
 `--recording FILE` measures the link by real pressures, and replays them through the tables.
@@ -117,9 +141,9 @@ Each of these holds for every link, on any run that finishes. Overflow and index
 time, and it isn't proved that a run never panics.
 
 - **The rules.** Tables are checked on every run before they're accepted, and only those that the
-  search returned reach the code that prints them. The check is proved to pass exactly when every
-  level has its own codeword, each codeword decodes to its own level, and every single flip is either
-  held or felt within the allowed jump.
+  search returned reach the code that prints them, unchanged unless `--dead-line` is given. The check
+  is proved to pass exactly when every level has its own codeword, each codeword decodes to its own
+  level, and every single flip is either held or felt within the allowed jump.
 - **The cheapest tables win.** The best accepted tables are only ever replaced by cheaper ones. If
   plain binary codewords are acceptable, or the tables that any round begins or ends with, the search
   returns tables that cost no more. More rounds never give costlier tables. It isn't proved that a
@@ -146,6 +170,11 @@ time, and it isn't proved that a run never panics.
 - **The furthest flip.** No single flip anywhere in the recording, held or not, leaves the wearer further
   out, on that line or any other. One on the named line reaches it, and none of an earlier sample does
   (src/furthest.stet). The tables that are replayed are the ones that are printed.
+- **A dead line.** In any tables that are printed with `--dead-line`, level 0 is sent as the pattern, and
+  the pattern is felt as level 0. They're the search's tables with the same bits inverted throughout, and
+  still keep the rules and have the best action for each spare pattern. The harm beside them is the
+  search's, which adds up the very same terms in another order. A pattern is accepted exactly when it's a
+  `0` or `1` for each bit, and one that's refused gets no search or warning (src/dead_line.stet).
 
 Harms in these proofs are 64-bit floats that are added up in a fixed order. So two actions or tables
 whose exact harms differ only by rounding may be ranked either way. The proofs start from the link
@@ -172,6 +201,8 @@ and the recording's levels once they've been read, and end before anything is tu
   checks that the built program prints the same as with the measured numbers written in, and recomputes
   the added figures from the printed tables, on random recordings. It also recomputes those of an hour's
   replay on the largest link.
+- The exit code and message for a wrong `--dead-line`, and that the option leaves the plain binary line
+  alone. test/audit.py and test/recordings.py repeat their checks with random patterns.
 - Reading the input, the summary's largest jump and counts of flips, and printing. test/audit.py
   recomputes every number in the built program's reports and headers, with its own arithmetic, on
   random links and one of the largest size.

@@ -852,3 +852,23 @@ test "rounding can't make a dead line's tables cost more than plain binary ones"
     }
   })
 }
+
+test "README.md's dead line" with scenarios {
+  with_tool(() => {
+    expect run_command("--dead-line 0000", fingertip).stdout.contains("""
+      Encode
+      level  pressure  codeword
+          0         0      0000
+          1         5      1010
+          2        15      1110
+          3        30      1011
+          4        60      1101
+          5       100      0101
+
+      Decode
+      received  felt
+          0000     0
+
+      """)
+  })
+}
