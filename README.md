@@ -137,48 +137,51 @@ to twice as long.
 | 256 | 12 | the default | 1.4 s | 8.4 MB |
 
 ## What's proved
-Each of these holds for every link, on any run that finishes. Overflow and indexes are checked at run
-time, and it isn't proved that a run never panics.
+Each of these holds for every link, on any run that finishes.
 
-- **The rules.** Tables are checked on every run before they're accepted, and only those that the
-  search returned reach the code that prints them, unchanged unless `--dead-line` is given. The check
-  is proved to pass exactly when every level has its own codeword, each codeword decodes to its own
-  level, and every single flip is either held or felt within the allowed jump.
-- **The cheapest tables win.** The best accepted tables are only ever replaced by cheaper ones. If
-  plain binary codewords are acceptable, or the tables that any round begins or ends with, the search
-  returns tables that cost no more. More rounds never give costlier tables. It isn't proved that a
-  round's swaps gain anything, or that it ends with the best codewords that it passed through.
-- **Harm.** The harm that goes with the tables is theirs: the sum, over every level and every pattern,
-  of the level's share of the samples, the chance of that damage and the cost of what's then felt
-  (src/harm_formula.stet). It's never negative or NaN, and never less than any one outcome adds. For
-  acceptable tables it's 0 if no bit ever flips.
-- **Holds.** In the tables that are returned, and in the plain binary ones, a spare pattern is held
-  exactly when no level that the jump allows would do less harm there. Otherwise it gets the allowed
-  level that does least, or the lightest of those that tie (src/best_action.stet). Such tables are
-  acceptable unless two codewords are themselves one flip and too big a jump apart.
-- **The worst flips.** Each one that's listed is a true, uncorrected flip of the tables, with its true
-  jump and cost. They're ranked by cost, jump, level and bit, with no repeats, and an uncorrected flip
-  is only left out if the list is full of ones that rank above it.
+- **The rules.** Tables are checked on every run before they're accepted. The check passes exactly when
+  every level has its own codeword, each codeword decodes to its own level, and every single flip is
+  either held or felt within the allowed jump. Only the tables that the search returns are passed on to
+  be printed, and only `--dead-line` changes them on the way.
+- **The best tables so far are kept.** They're only ever replaced by cheaper ones. The result costs no
+  more than plain binary codewords, or the tables that any round begins or ends with, if those are
+  acceptable. With the same seed and swaps, more rounds never give costlier tables. It isn't proved that
+  the result is the cheapest possible, that swaps gain anything, or that a round ends with the best
+  codewords that it tried.
+- **Harm.** The expected harm counts every level and every pattern that it could arrive as. Each adds the
+  level's share of the samples, times the chance of that pattern, times the cost of what's then felt or
+  the level's `hold_cost` (src/harm_formula.stet). It's never negative or NaN, and for acceptable tables
+  it's 0 if no bit ever flips.
+- **Holds.** A spare pattern, which is one that's no level's codeword, is held exactly when no level that
+  the jump allows would do less harm there. Otherwise it gets the allowed level that does least, or the
+  lightest of those that tie (src/best_action.stet). The plain binary tables are built the same way.
+  These choices never make tables unacceptable. Only two codewords can, by being one flip apart when
+  their levels are beyond the jump.
+- **The worst flips.** Each one that's listed is a real, uncorrected flip, with its true jump and cost.
+  They're ranked by cost, jump, level and bit, with no repeats. An uncorrected flip is only left out if
+  the list is full of ones that rank above it.
 - **Swaps.** A swap moves at most two levels, and leaves each level its own codeword.
-- **The warning.** A link is warned of before it's searched, once, exactly when its largest written cost
-  is over the limit that its smallest one above 0 sets. Other input gets no warning. The two costs are
-  rightly found, each with the lightest level that has it (src/spread.stet). That the limit is 1e12
-  times the smallest is only tested.
-- **Measuring.** The link that's searched has every written number just as it was written, so all of the
-  above holds with a recording too. A measured `frequency` is the level's number of samples, and a
-  measured `hold_cost` is never above the largest of its `costs`. That it's the average is only tested.
-- **The furthest flip.** No single flip anywhere in the recording, held or not, leaves the wearer further
-  out, on that line or any other. One on the named line reaches it, and none of an earlier sample does
+- **The warning.** A link gets one warning, before the search, exactly when its largest written cost is
+  too far above its smallest one above 0. Those two costs are rightly found, each with the lightest level
+  that has it (src/spread.stet). That "too far" means over 1e12 times is only tested.
+- **Measuring.** Numbers that are written in the link are used as written, and all of the above holds
+  with a recording too. A measured `frequency` is the level's number of samples. A measured `hold_cost`
+  is never above the largest of its `costs`, but that it's the average is only tested.
+- **The furthest flip.** No single flip in the recording, held or not, leaves the wearer further out than
+  the figure that's given, then or later. The named line is the first sample where a flip reaches it
   (src/furthest.stet). The tables that are replayed are the ones that are printed.
-- **A dead line.** In any tables that are printed with `--dead-line`, level 0 is sent as the pattern, and
-  the pattern is felt as level 0. They're the search's tables with the same bits inverted throughout, and
-  still keep the rules and have the best action for each spare pattern. The harm beside them is the
-  search's, which adds up the very same terms in another order. A pattern is accepted exactly when it's a
-  `0` or `1` for each bit, and one that's refused gets no search or warning (src/dead_line.stet).
+- **A dead line.** With `--dead-line`, level 0 is sent as the pattern, and the pattern is felt as level 0.
+  The tables still keep the rules and the choices of hold above. Their harm is the search's, apart from
+  rounding, and it's the search's figure that's given. A pattern is accepted exactly when it's a `0` or
+  `1` for each bit, and one that's refused gets no search or warning (src/dead_line.stet).
 
-Harms in these proofs are 64-bit floats that are added up in a fixed order. So two actions or tables
-whose exact harms differ only by rounding may be ranked either way. The proofs start from the link
-and the recording's levels once they've been read, and end before anything is turned into text.
+The proofs share these gaps:
+- They start once the link and the recording's levels have been read. They end before the results are put
+  into the report or the C header, so reading and printing are only tested.
+- They don't show that tables are found whenever some exist, or that a run never panics. Overflow and
+  indexes are checked at run time.
+- Harms are 64-bit floats, added up in a fixed order. So two actions or tables whose exact harms differ
+  only by rounding may be ranked either way.
 
 ## What's only tested
 - Incremental scores agree with scoring afresh, apart from rounding, and no swap adds less harm than
