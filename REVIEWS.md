@@ -36,3 +36,52 @@ README.md names each of these gaps, so none counts as a bug, but each could hurt
    exits with 1, though the tables for 8 and 9 would do. The message says to search longer, and
    `--swaps 500000` finds some, but a team might add a bit that it doesn't need. Should the search go on
    by itself before it gives up?
+
+## 2027-01-08, at 1d4ef6b
+No bug was found. This review looked where the one above didn't.
+
+### What was tried
+- **Wide links.** 15,000 random links of 8 to 12 bits and up to 256 levels, with short searches and odd
+  rates, costs and frequencies. None panicked or hung, and all their tables and flips passed
+  test/audit.py's checks. In 200, the harm was under 1e-200 and its digits differed from Python's. Those
+  had rates or costs so small that their products underflow.
+- **The fast search.** 21,900 random links of up to 10 bits printed the same as with a build that only
+  uses the full scorer. Forty short searches printed the same under valgrind, which hides AVX-512.
+- **The header in a receiver.** Nine links of 2 to 256 levels, with a recording and a dead line, compiled
+  as C99 and as C++. With random flips and 6 million samples each, the receiver's harm and its samples
+  beyond the jump were within two standard errors of the replayed figures.
+- **Known answers.** With enough clean bits hidden among noisy ones, the harm was always 0. Of 198 links
+  with no spare bit that were built from acceptable tables, the default search missed 11, as in question
+  4 above. `--rounds 32 --swaps 1000000` solved those.
+- **One change at a time.** Scaling the costs or frequencies, or shifting the pressures, left the harm
+  alone. Reversing the bits moved it by about 2% at most, and an added bit always lowered it. On eight
+  links of 8 to 100 levels, 20 times the swaps lowered it by up to 13%.
+- **Files and options.** A recording that's cut short, ends in NULs or is replaced during the run. The two
+  files in each other's place, both on one pipe, the report piped back in, names that aren't UTF-8, and
+  repeated options.
+
+### For the owner to decide
+These go on from the four above. An owner could have wanted each, or README.md names its cause.
+
+5. **A repeated option silently drops the earlier one.** Give examples/fingertip.json the options
+   `--dead-line 0000 --dead-line 1111`. It exits with 0 and no warning, and `0000` is felt as a pressure
+   of 30. A team that tries this for question 1 could believe that both are safe. Likewise,
+   `--recording A --recording B` measures only B, even if A doesn't exist. Should a repeat be refused?
+6. **Writing in the exact average can give other tables than the recording does.** Take this link, with
+   the samples 0, 10, 10 and 10:
+
+       {"allowed_jump": 20, "bit_error_rates": [0.01, 0.01], "levels": [
+         {"pressure": 0, "costs": [0, 0.3, 0.6]},
+         {"pressure": 10, "costs": [0.3, 0, 0.3]},
+         {"pressure": 20, "costs": [0.6, 0.3, 0]}]}
+
+   The frequencies are 1, 3 and 0, and the hold costs are exactly 0, 0.1 and 0.6, as the report says. The
+   recording gives the codewords `11`, `00` and `01`, but writing those numbers in gives `00`, `01` and
+   `10`. So a sender that's built one way and a receiver that's built the other would disagree on every
+   level. Writing 0.09999999999999999, which is 0.3 / 3 in floats, gives the recording's tables. Tables
+   differed for 97 of about 3,400 small links with costs in tenths, always with the same printed harm.
+   README.md says that rounding may rank such tables either way, but it and rule 11 of NOTES.md also
+   promise the same tables. Should the report give every digit of a measured `hold_cost`, or should that
+   promise be narrowed?
+7. **Two fingertips' headers can't be included in one C file.** Every header defines `gentle_encode` and
+   `gentle_decode`, so the compiler refuses the second. Should a team be able to choose the prefix?
