@@ -872,3 +872,41 @@ test "README.md's dead line" with scenarios {
       """)
   })
 }
+
+fn given_twice(option: Str) -> CommandResult { refused("{option} was given twice (see --help)") }
+
+test "a second dead line or recording is refused" with scenarios {
+  with_tool(() => {
+    expect run_command("--dead-line 0000 --dead-line 1111", fingertip) == given_twice("--dead-line")
+    write_file("a.txt", grasp)
+    write_file("b.txt", grasp)
+    expect run_command("--recording a.txt --recording b.txt --c-header", bare_fingertip)
+      == given_twice("--recording")
+  })
+}
+
+// The options come from the help, so that a new one is tried too. Each can take the value 11.
+test "no option may be given a value twice, even the same one" with scenarios {
+  with_tool(() => {
+    write_file("11", grasp)
+    help = run_command("--help").stdout
+    names = help.lines().filter_map(line => match line.words().list() {
+      [name, "N" | "FILE" | "PATTERN", ..] => "{name}"
+      else => none
+    })
+
+    expect names.size >= 6
+    for name in names {
+      expect run_command("small.json {name} 11").exit_code == 0
+      expect run_command("small.json {name} 11 {name} 11") == given_twice(name)
+      expect run_command("{name}=11 small.json --c-header {name} 11") == given_twice(name)
+    }
+  })
+}
+
+test "a flag may be repeated, since that drops nothing" with scenarios {
+  with_tool(() => {
+    expect run_command("small.json --swaps 100 --c-header --c-header")
+      == run_command("small.json --swaps 100 --c-header")
+  })
+}
