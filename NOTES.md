@@ -24,6 +24,7 @@ None.
     above. Numbers that are written are used as written.
 12. In any tables printed with `--dead-line`, level 0 is sent as the given pattern, and that pattern is
     felt as level 0.
+13. No option's value is dropped. An option that's given a value twice is refused.
 
 ## Other rules
 - A jump that equals the limit is allowed.
@@ -42,6 +43,7 @@ None.
   result never costs more than they do.
 - With one more bit than the levels need, tables are always found, however small the allowed jump.
 - The same input and options give the same output, and more rounds never give costlier tables.
+- `--c-header` may be repeated, since it takes no value.
 - Patterns are printed with bit 0 on the right.
 - The warning is given once, before the search, with or without `--c-header`. Input that's refused gets
   only its error. If several levels have the largest or the smallest cost, it names the lightest.

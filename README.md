@@ -26,7 +26,8 @@ If you write the receiver's firmware, start its previous level at level 0. That'
 first sample is held.
 
 It exits with 1 if it finds no acceptable tables, with 2 for a wrong option or input, and with 3 if
-its output can't be written.
+its output can't be written. An option that takes a value is refused if it's given twice, even with the
+same value.
 
 ## Describing a link
 The input is JSON, from a file or standard input, as in [examples/fingertip.json](examples/fingertip.json).
@@ -58,8 +59,8 @@ codeword, so that it's felt as level 0:
         5       100      0101
 
 Write PATTERN as patterns are printed, with one `0` or `1` for each of the link's bits and bit 0 on the
-right. Any such pattern will do, and anything else is refused before the search. The option also works
-with `--c-header` and `--recording`.
+right. Any such pattern will do, and anything else is refused before the search. Only one pattern can be
+given. The option also works with `--c-header` and `--recording`.
 
 It adds no expected harm. The search runs as usual, and then the same bits are inverted in every pattern
 of both tables, which changes no outcome's chance. The line about plain binary codewords stays as it is.

@@ -135,7 +135,7 @@ fn main() -> u8 {
   // A wrong pattern gets no search and no warning.
   claim if dead_line.parse returned none { search.run never called and io.print_error never called }
 
-  options = cli.read<Options>("gentle") catch e { return cli.report(e) }
+  options = cli.read<Options>("gentle", reject_repeats: true) catch e { return cli.report(e) }
   input = read_input(options) catch e { return report_error(2, "{e}") }
   given = input.link
   var dead: Pattern? = none
