@@ -910,3 +910,66 @@ test "a flag may be repeated, since that drops nothing" with scenarios {
       == run_command("small.json --swaps 100 --c-header")
   })
 }
+
+// The average of 0.3, 0 and 0 is just below 0.1 in floats, which is enough to break a tie.
+test "writing in a report's numbers gives the recording's codewords" with scenarios {
+  input = """
+    \{"allowed_jump": 20, "bit_error_rates": [0.01, 0.01], "levels": [
+      \{"pressure": 0, "costs": [0, 0.3, 0.6]},
+      \{"pressure": 10, "costs": [0.3, 0, 0.3]},
+      \{"pressure": 20, "costs": [0.6, 0.3, 0]}]}
+    """
+
+  written_in = input
+    .replace("0.6]", `0.6], "frequency": 1, "hold_cost": 0`)
+    .replace("0.3]", `0.3], "frequency": 3, "hold_cost": 0.09999999999999999`)
+    .replace(" 0]", ` 0], "frequency": 0, "hold_cost": 0.6`)
+
+  summary = """
+    Expected harm per sample: 0.004485
+    With plain binary codewords: 0.004485
+    Largest jump from a single flip: 20 of the 20 allowed
+    Single flips: 0 corrected, 2 held, 4 felt as another level
+
+    """
+
+  replayed = """
+    Replayed harm per sample: 0.00450727
+    Samples expected beyond the allowed jump: 0 of 4
+    Furthest from a single flip, holds included: 20, on line 1
+
+    Recording
+    level  samples            hold_cost
+        0        1                    0
+        1        3  0.09999999999999999
+        2        0                  0.6
+
+    """
+
+  rest = """
+
+    Encode
+    level  pressure  codeword
+        0         0        11
+        1        10        00
+        2        20        01
+
+    Decode
+    received  felt
+          00     1
+          01     2
+          10  hold
+          11     0
+
+    Worst single flips
+    sent  bit  received  felt  jump  cost
+       0    1        01     2    20   0.6
+
+    """
+
+  with_tool(() => {
+    expect run_command("--worst 1", written_in) == CommandResult { stdout: summary + rest }
+    expect run_recorded(input, "0\n10\n10\n10\n", "--worst 1")
+      == CommandResult { stdout: summary + replayed + rest }
+  })
+}
