@@ -1,7 +1,9 @@
 // These tests run the real main on a simulated machine.
+import json
 import printf
 import random
 import server/scenarios { CommandResult, run_command, start_command, write_file }
+import ./samples { any_link, any_recording }
 
 const fingertip: [u8] = embed "../examples/fingertip.json"
 
@@ -971,5 +973,50 @@ test "writing in a report's numbers gives the recording's codewords" with scenar
     expect run_command("--worst 1", written_in) == CommandResult { stdout: summary + rest }
     expect run_recorded(input, "0\n10\n10\n10\n", "--worst 1")
       == CommandResult { stdout: summary + replayed + rest }
+  })
+}
+
+// Each level's text lacks its braces, so that a test can add fields to it.
+fn link_text(given: Link, levels: [Text]) -> Text {
+  "\{\"allowed_jump\": {given.allowed_jump}, \"bit_error_rates\": {given.bit_error_rates}, "
+    + "\"levels\": [{levels.map(fields => "\{{fields}}").join(", ")}]}"
+}
+
+fn bare_levels(given: Link) -> List<Text> {
+  given.levels.map(level => "\"pressure\": {level.pressure}, \"costs\": {json.encode(level.costs)}")
+}
+
+fn recording_text(given: Link, recorded: Recording) -> Text {
+  recorded.lines
+    .map(line => if line is some(sent) { "{given.levels[sent].pressure}\n" } else { "\n" })
+    .join("")
+}
+
+// Most rounding leaves the tables alone, so this compares the very numbers that the search is
+// given.
+test "any report's numbers, written in, give the link that was measured" (seed: Int)
+    with scenarios {
+  var rng = random.new(seed)
+  var given = Link { ..any_link(edit rng, 3), allowed_jump: 100 }
+  unit = [0.1, 1.0, 1e15, 1e98, 5e-324, rng.float().ldexp(rng.between(-1070, 320))][rng.below(6)]
+  for sent in 0..given.levels.size {
+    for felt in 0..given.levels.size { given.levels[sent].costs[felt] *= unit }
+  }
+
+  recorded = any_recording(edit rng, given, 40)
+  levels = bare_levels(given)
+  input = link_text(given, levels)
+  options = "--rounds 1 --swaps 10"
+  with_tool(() => {
+    report = run_recorded(input, recording_text(given, recorded), options).stdout
+    rows = (report.cut_text("hold_cost\n").1 else panic("any jump will do")).lines()
+    written_in = link_text(given, List.filled_by(levels.size, id => {
+      cells = rows[id].words().list()
+      "{levels[id]}, \"frequency\": {cells[1]}, \"hold_cost\": {cells[2]}"
+    }))
+
+    expect link.parse(written_in) == measure.fill_in(draft.parse(input), recorded)
+    expect run_command(options, written_in).stdout.cut_text("Encode").1
+      == report.cut_text("Encode").1
   })
 }
