@@ -20,8 +20,8 @@ None.
    furthest, and one on the named line reaches it.
 10. The replayed figures are those of the printed tables, with runs of holds followed to their end.
     The replay never chooses or refuses tables.
-11. A recording gives the same tables as writing in its measured numbers, unrounded, under every rule
-    above. Numbers that are written are used as written.
+11. A recording gives the same tables as writing in its report's sample counts and hold costs, where
+    they were measured, under every rule above. Numbers that are written are used as written.
 12. In any tables printed with `--dead-line`, level 0 is sent as the given pattern, and that pattern is
     felt as level 0.
 13. No option's value is dropped. An option that's given a value twice is refused.
@@ -57,6 +57,7 @@ None.
   file's start is ignored, as it is in the link.
 - With a recording, a `frequency` or a `hold_cost` may be left out, but not be null. Frequencies that are
   written still can't all be 0.
+- The Recording table gives a written `hold_cost` exactly too. The worst flips' costs keep six digits.
 - If the link and the recording are both wrong, only the link's error is given. Only the first line that
   isn't a number is named.
 - `--dead-line` gives the tables that the same search gives without it, with the same bits inverted in

@@ -80,8 +80,8 @@ The link may then leave out these. Numbers that it does give are used as written
 - `hold_cost`, for any level. It's then the average, over that level's samples, of its `costs` entry for
   the previous sample's level. A level with no samples gets the largest of its `costs`.
 
-The tables are those that you'd get by writing the measured numbers in. The summary gains three lines,
-and a table follows it with each level's samples and the `hold_cost` that was used, to six digits:
+The summary gains three lines, and a table follows it with each level's samples and the `hold_cost` that
+was used:
 
     Replayed harm per sample: 0.0389011
     Samples expected beyond the allowed jump: 0.00374811 of 22
@@ -96,10 +96,14 @@ and a table follows it with each level's samples and the `hold_cost` that was us
         4        2          2
         5        4        1.5
 
-The first two are expectations at the link's error rates, with any number of flips and no random draws.
-A hold keeps the level that was last felt, even a wrong or held one. A sample's harm is the `costs`
-entry for the level that's then felt, so `hold_cost` plays no part, and a held sample can be beyond the
-jump too.
+Writing in the printed numbers, where they were measured, gives the same tables as the recording. Copy
+every digit: a `hold_cost` has more than six if it needs them to read back exactly, as in
+0.09999999999999999. An average that's worked out by hand, such as 0.1, may give other codewords.
+
+The first two added lines are expectations at the link's error rates, with any number of flips and no
+random draws. A hold keeps the level that was last felt, even a wrong or held one. A sample's harm is the
+`costs` entry for the level that's then felt, so `hold_cost` plays no part, and a held sample can be
+beyond the jump too.
 
 The third is the furthest that one flipped bit, even one whose rate is 0, can put the felt level's
 pressure from the sent one's, and the earliest line where it does. Lines count from 1, with the blank
@@ -205,6 +209,9 @@ The proofs share these gaps:
   checks that the built program prints the same as with the measured numbers written in, and recomputes
   the added figures from the printed tables, on random recordings. It also recomputes those of an hour's
   replay on the largest link.
+- A report's counts and hold costs read back as exactly the numbers that were used, on random recordings
+  with costs of every size.
+- An option that's given a value twice is refused, for each option in `--help`.
 - The exit code and message for a wrong `--dead-line`, and that the option leaves the plain binary line
   alone. test/audit.py and test/recordings.py repeat their checks with random patterns.
 - Reading the input, the summary's largest jump and counts of flips, and printing. test/audit.py

@@ -781,10 +781,10 @@ test "a recording is replayed through the tables with the dead line's pattern" w
         Furthest from a single flip, holds included: 70, on line 5
 
         Recording
-        level  samples  hold_cost
-            0       10        0.4
-            1        6    1.83333
-            2        4       1.75
+        level  samples           hold_cost
+            0       10                 0.4
+            1        6  1.8333333333333333
+            2        4                1.75
 
         Encode
         level  pressure  codeword

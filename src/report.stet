@@ -5,7 +5,7 @@ import ./best { Scored, is_printable }
 import ./decoder { has_best_actions }
 import ./flips { Flip }
 import ./furthest
-import ./link { Link, Pattern }
+import ./link { Amount, Link, Pattern }
 import ./recording { Recording }
 import ./replay
 import ./search
@@ -64,7 +64,7 @@ fn replay_summary(link: Link, tables: Tables, recorded: Recording) -> Text {
 fn recording_table(link: Link, recorded: Recording) -> Text {
   var rows: List<List<Text>> = [["level", "samples", "hold_cost"]]
   for level, samples in recorded.samples_by_level(link.levels.size) {
-    rows.push(["{level}", "{samples}", number(link.levels[level].hold_cost)])
+    rows.push(["{level}", "{samples}", exact_number(link.levels[level].hold_cost)])
   }
 
   section("Recording", rows)
@@ -121,3 +121,15 @@ fn outcome(action: Action) -> Text {
 
 fn binary(link: Link, pattern: Pattern) -> Text { pattern.to_radix(2, width: link.bits()) }
 pub fn number(value: F64) -> Text { printf.format_double(value, 'g', 6) }
+
+// Like `number`, with the fewest further digits that read back as the very same value.
+fn exact_number(value: Amount) -> Text {
+  (shortest, _) = value.decimal_digits() else panic("an amount is finite")
+  digits = "{shortest}"
+  rounded = printf.format_double(value, 'g', max(digits.size, 6))
+  if rounded.to_float() == value { return rounded }
+
+  // At a few powers of two, such as 2^-24, the digits that read back aren't the nearest ones.
+  exponent = rounded.cut('e').1 else panic("those are all tiny or huge")
+  "{digits[..1]}.{digits[1..]}e{exponent}"
+}

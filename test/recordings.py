@@ -52,6 +52,11 @@ def write_in(link, samples):
     return {**link, "levels": levels}, [len(held[sent]) for sent in range(len(levels))]
 
 
+def exact_text(number):
+    texts = (f"{number:.{digits}g}" for digits in range(6, 18))
+    return next(text for text in texts if float(text) == number)
+
+
 class Report:
     def __init__(self, link, text):
         self.link = link
@@ -139,7 +144,7 @@ def audit(link, text, *options):
 
     report = Report(link, result.stdout)
     assert report.rows["Recording"] == [
-        [str(sent), str(counts[sent]), f"{level['hold_cost']:g}"]
+        [str(sent), str(counts[sent]), exact_text(level["hold_cost"])]
         for sent, level in enumerate(written_in["levels"])
     ]
     report.check_replay(*map(sum, zip(*report.replay(samples))), len(samples))
