@@ -1020,3 +1020,36 @@ test "any report's numbers, written in, give the link that was measured" (seed: 
       == report.cut_text("Encode").1
   })
 }
+
+fn no_samples_warning(missed: Int, levels: Int, lightest: Int) -> Text {
+  "gentle: warning: the recording has no samples for {missed} of the {levels} levels, "
+    + "starting with level {lightest}, so their harm is ignored. "
+    + "Check its unit, or write in the frequencies\n"
+}
+
+test "a grasp in the wrong unit gets a warning, and the usual header" with scenarios {
+  tenths = "0 0 0.1 0 0.4 0.6 1.4 1.6 2.8 3.3 3.1 3 5.8 6.2 9.7 10 10.4 9.9 0 0 0.1 0 "
+  with_tool(() => {
+    expect run_recorded(bare_fingertip, tenths.replace(" ", "\n"), "--c-header") == CommandResult {
+      stdout: """
+        #pragma once
+        #include <stdint.h>
+
+        /* Send the low GENTLE_BITS bits of gentle_encode[level], and look up what arrives in
+           gentle_decode. On GENTLE_HOLD, keep the previous level. */
+        #define GENTLE_BITS 4
+        #define GENTLE_HOLD 6
+
+        static const uint8_t gentle_encode[6] = \{
+          3, 13, 0, 4, 6, 14,
+        };
+
+        static const uint8_t gentle_decode[16] = \{
+          2, 6, 6, 0, 3, 1, 4, 6, 2, 1, 6, 0, 6, 1, 5, 6,
+        };
+
+        """,
+      stderr: no_samples_warning(3, 6, lightest: 3),
+    }
+  })
+}
