@@ -95,6 +95,15 @@ spec fn is_as_asked(options: Options, given: Link, found: Scored, shown: Scored)
     and identical(shown.harm, found.harm)
 }
 
+// Whether harm to some level counts for nothing, though the team never wrote a frequency for it.
+spec fn ignores_a_level(input: Input) -> Bool {
+  any id, level in input.link.levels {
+    level.frequency == 0.0
+      and input.written.levels.get(id) is some(written)
+      and written.frequency is none
+  }
+}
+
 fn main() -> u8 {
   // The tables that are shown come from those that the search returned, and none are if it found
   // none.
@@ -131,6 +140,13 @@ fn main() -> u8 {
   }
 
   claim io.print_error.calls.size <= 1
+
+  // No level's harm is ignored in silence, unless the team asked for that.
+  claim before search.run(_, _) {
+    any read_input returned input {
+      if ignores_a_level(input) { io.print_error called }
+    }
+  }
 
   // A wrong pattern gets no search and no warning.
   claim if dead_line.parse returned none { search.run never called and io.print_error never called }
