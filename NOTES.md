@@ -13,7 +13,7 @@ None.
 5. A pattern that isn't a codeword is marked "hold" exactly when no level that the jump allows would
    do less harm. Otherwise it decodes to the allowed level that does least.
 6. The expected harm and the worst flips that are printed are those of the printed tables.
-7. A team is warned exactly when its largest cost is over 1e12 times its smallest one above 0. Every
+7. A team is warned of its costs exactly when the largest is over 1e12 times the smallest above 0. Every
    level's `costs` and written `hold_cost` count, even if its frequency is 0. A measured one doesn't.
 8. A warning never changes the tables, standard output or the exit code, even if it can't be written.
 9. No single flip anywhere in a recording, held or not, leaves the wearer further out than the printed
@@ -25,6 +25,7 @@ None.
 12. In any tables printed with `--dead-line`, level 0 is sent as the given pattern, and that pattern is
     felt as level 0.
 13. No option's value is dropped. An option that's given a value twice is refused.
+14. A team is warned of missed levels exactly when frequencies are measured and some level has no samples.
 
 ## Other rules
 - A jump that equals the limit is allowed.
@@ -45,8 +46,10 @@ None.
 - The same input and options give the same output, and more rounds never give costlier tables.
 - `--c-header` may be repeated, since it takes no value.
 - Patterns are printed with bit 0 on the right.
-- The warning is given once, before the search, with or without `--c-header`. Input that's refused gets
-  only its error. If several levels have the largest or the smallest cost, it names the lightest.
+- Each warning is given once, before the search, with or without `--c-header`. The one about costs comes
+  first. Input that's refused gets only its error.
+- If several levels have the largest or the smallest cost, the warning names the lightest. The one about
+  missed levels names the lightest of those.
 - "1e12 times" goes by a cost's decimal digits, so 2.01 and 2.01e12 get no warning. Digits that a 64-bit
   float can't keep, usually those past the 15th, may not count.
 - Unknown fields are refused. Pressures and the jump are below 2^32, and costs and frequencies are

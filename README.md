@@ -80,6 +80,14 @@ The link may then leave out these. Numbers that it does give are used as written
 - `hold_cost`, for any level. It's then the average, over that level's samples, of its `costs` entry for
   the previous sample's level. A level with no samples gets the largest of its `costs`.
 
+A level whose measured `frequency` is 0 counts for nothing in the search. So if there are any, a line on
+standard error says so before the search, with or without `--c-header`:
+
+    gentle: warning: the recording has no samples for 3 of the 6 levels, starting with level 3, so their harm is ignored. Check its unit, or write in the frequencies
+
+A recording in the wrong unit goes unnoticed if every level still gets a sample, or if the frequencies are
+written.
+
 The summary gains three lines, and a table follows it with each level's samples and the `hold_cost` that
 was used:
 
@@ -166,9 +174,11 @@ Each of these holds for every link, on any run that finishes.
   They're ranked by cost, jump, level and bit, with no repeats. An uncorrected flip is only left out if
   the list is full of ones that rank above it.
 - **Swaps.** A swap moves at most two levels, and leaves each level its own codeword.
-- **The warning.** A link gets one warning, before the search, exactly when its largest written cost is
+- **The warnings.** A link gets one warning, before the search, exactly when its largest written cost is
   too far above its smallest one above 0. Those two costs are rightly found, each with the lightest level
-  that has it (src/spread.stet). That "too far" means over 1e12 times is only tested.
+  that has it (src/spread.stet). That "too far" means over 1e12 times is only tested. It gets another
+  exactly when some level has a frequency of 0 that wasn't written, and those levels are rightly found
+  (src/measure.stet).
 - **Measuring.** Numbers that are written in the link are used as written, and all of the above holds
   with a recording too. A measured `frequency` is the level's number of samples. A measured `hold_cost`
   is never above the largest of its `costs`, but that it's the average is only tested.
@@ -201,8 +211,10 @@ The proofs share these gaps:
   to spare it finds tables, however small the jump. The number of cores doesn't change them.
 - The formula for harm agrees with following each word through the link a bit at a time, and choosing
   each pattern's best action gives the least harm for the table as a whole.
-- The warning's limit and wording, on costs of every size, and that it leaves standard output and the
+- The cost warning's limit and wording, on costs of every size, and that it leaves standard output and the
   exit code alone, even if it can't be written (test/huge_costs.py).
+- The same of the warning about levels with no samples, on random recordings (test/recordings.py), and
+  that it comes after the cost warning.
 - The replayed harm and the samples beyond the jump agree, apart from rounding, with playing every way
   that a short recording can be damaged. One test follows a run of 100,000 holds.
 - Reading a recording, each sample's nearest level, and the measured `hold_cost`. test/recordings.py

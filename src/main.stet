@@ -8,7 +8,7 @@ import ./dead_line { is_pinned }
 import ./draft { Draft, is_kept_in, leaves_nothing_out }
 import ./header
 import ./link { Link, Pattern }
-import ./measure
+import ./measure { has_sample_counts }
 import ./recording { Recording }
 import ./report
 import ./search { Effort }
@@ -43,6 +43,7 @@ fn read_input(options: Options) -> Input {
   claim if succeeds {
     is_kept_in(result.written, result.link) and match result.recorded {
       some(samples) => identical(result.link, measure.fill_in(result.written, samples))
+        and has_sample_counts(result.written, samples, result.link)
       none => leaves_nothing_out(result.written)
     }
   }
@@ -80,6 +81,12 @@ fn huge_cost_warning(wide: Spread) -> Text {
     + "For a sensation that's never wanted, give about a million times the usual cost"
 }
 
+fn missed_levels_warning(given: Link, missed: [Int]) -> Text {
+  "the recording has no samples for {missed.size} of the {given.levels.size} levels, "
+    + "starting with level {missed[0]}, so their harm is ignored. "
+    + "Check its unit, or write in the frequencies"
+}
+
 fn report_error(exit_code: u8, message: Str) -> u8 {
   io.report(exit_code, "gentle: {system.unquoted_line(message)}")
 }
@@ -102,6 +109,10 @@ spec fn ignores_a_level(input: Input) -> Bool {
       and input.written.levels.get(id) is some(written)
       and written.frequency is none
   }
+}
+
+spec fn warnings_due(input: Input) -> Int {
+  Int(is_too_wide(input.written)) + Int(ignores_a_level(input))
 }
 
 fn main() -> u8 {
@@ -128,24 +139,20 @@ fn main() -> u8 {
 
   claim before io.with_stdout(_) { search.run returned some(_) }
 
-  // Costs that are too far apart get one warning, before the search. No other input gets one.
+  // Costs that are too far apart get one warning, and no level's harm is ignored without one.
   claim before search.run(searched, _) {
     any read_input returned input {
-      identical(searched, input.link) and io.print_error called == is_too_wide(input.written)
+      identical(searched, input.link)
+        and huge_cost_warning called == is_too_wide(input.written)
+        and missed_levels_warning called == ignores_a_level(input)
+        and io.print_error.calls.size == warnings_due(input)
     }
   }
 
+  // There's no other warning, and none once the search has begun.
   claim before io.print_error(_) {
-    any read_input returned input { is_too_wide(input.written) }
-  }
-
-  claim io.print_error.calls.size <= 1
-
-  // No level's harm is ignored in silence, unless the team asked for that.
-  claim before search.run(_, _) {
-    any read_input returned input {
-      if ignores_a_level(input) { io.print_error called }
-    }
+    search.run never called
+      and any read_input returned input { io.print_error.calls.size < warnings_due(input) }
   }
 
   // A wrong pattern gets no search and no warning.
@@ -161,6 +168,13 @@ fn main() -> u8 {
 
   if spread.too_wide(input.written) is some(wide) {
     io.print_error("gentle: warning: {huge_cost_warning(wide)}")
+  }
+
+  if input.recorded is some(samples) {
+    missed = measure.missed_levels(input.written, samples)
+    if not missed.is_empty() {
+      io.print_error("gentle: warning: {missed_levels_warning(given, missed)}")
+    }
   }
 
   effort = Effort { rounds: options.rounds, swaps: options.swaps, seed: options.seed }

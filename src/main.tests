@@ -321,7 +321,11 @@ test "a recording gives the tables and the figures of its measured numbers" with
     .replace(" 0]", ` 0], "frequency": 2, "hold_cost": 23`)
 
   with_tool(() => {
-    expect run_recorded(bare, two_takes, "--c-header") == run_command("--c-header", written_in)
+    expect run_recorded(bare, two_takes, "--c-header") == CommandResult {
+      ..run_command("--c-header", written_in),
+      stderr: no_samples_warning(1, 4, lightest: 2),
+    }
+
     usual = run_command("", written_in).stdout
     report = run_recorded(bare, two_takes).stdout
     expect report.cut_text("Replayed").0 + "\n" == usual.cut_text("Encode").0
@@ -362,9 +366,10 @@ test "a written hold_cost counts toward the warning, and a measured one doesn't"
   input = bare.replace("30", "2e12")
   with_tool(() => {
     measured = run_recorded(input, "5\n5\n5\n5\n")
-    expect measured.stdout.contains("    1        4       0.75\n") and measured.stderr == ""
+    expect measured.stdout.contains("    1        4       0.75\n")
+    expect measured.stderr == no_samples_warning(3, 4, lightest: 0)
     expect run_recorded(input.replace("2, 12]", `2, 12], "hold_cost": 0.75`), "5\n").stderr
-      == warning("2e+12, in level 3", "0.75, in level 1")
+      == warning("2e+12, in level 3", "0.75, in level 1") + no_samples_warning(3, 4, lightest: 0)
   })
 }
 
@@ -411,6 +416,7 @@ test "takes, ties and a level with no samples, in a whole report" with scenarios
            3    1       001  hold     -    23
 
         """,
+      stderr: no_samples_warning(1, 4, lightest: 2),
     }
   })
 }
@@ -971,8 +977,10 @@ test "writing in a report's numbers gives the recording's codewords" with scenar
 
   with_tool(() => {
     expect run_command("--worst 1", written_in) == CommandResult { stdout: summary + rest }
-    expect run_recorded(input, "0\n10\n10\n10\n", "--worst 1")
-      == CommandResult { stdout: summary + replayed + rest }
+    expect run_recorded(input, "0\n10\n10\n10\n", "--worst 1") == CommandResult {
+      stdout: summary + replayed + rest,
+      stderr: no_samples_warning(1, 3, lightest: 2),
+    }
   })
 }
 
@@ -1051,5 +1059,24 @@ test "a grasp in the wrong unit gets a warning, and the usual header" with scena
         """,
       stderr: no_samples_warning(3, 6, lightest: 3),
     }
+  })
+}
+
+test "levels with no samples get no warning if frequencies are written, even as 0" with scenarios {
+  with_tool(() => {
+    result = run_recorded(small.replace(`frequency": 2`, `frequency": 0`), "10\n", "--swaps 100")
+    expect result.exit_code == 0 and result.stderr == ""
+  })
+}
+
+test "missed levels are warned of before a search that fails, and not for refused input"
+    with scenarios {
+  input = bare.replace(", 0.05", "")
+  with_tool(() => {
+    failed = run_recorded(input, "0\n50\n", "--swaps 100")
+    expect failed.exit_code == 1
+    expect failed.stderr.starts_with(no_samples_warning(2, 4, lightest: 1) + "gentle: found no")
+    expect run_recorded(input, "0\n50\n", "--dead-line 0")
+      == refused("--dead-line must be one 0 or 1 for each bit, and the link has 2")
   })
 }

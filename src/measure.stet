@@ -3,13 +3,19 @@ import ./draft { Draft, is_kept_in }
 import ./link { Amount, Level, Link }
 import ./recording { Recording, samples_of }
 
-pub fn fill_in(written: Draft, recorded: Recording) -> Link {
-  claim is_kept_in(written, result)
-  claim every id, level in written.levels {
+// Whether each frequency that was left out is the level's number of samples.
+pub spec fn has_sample_counts(written: Draft, recorded: Recording, link: Link) -> Bool {
+  every id, level in written.levels {
     if level.frequency is none {
-      result.levels[id].frequency == F64(samples_of(recorded.lines, id))
+      link.levels.get(id) is some(filled)
+        and filled.frequency == F64(samples_of(recorded.lines, id))
     }
   }
+}
+
+pub fn fill_in(written: Draft, recorded: Recording) -> Link {
+  claim is_kept_in(written, result)
+  claim has_sample_counts(written, recorded, result)
 
   // Holding is never priced above the worst that could be held.
   claim every id, level in written.levels {
@@ -31,6 +37,25 @@ pub fn fill_in(written: Draft, recorded: Recording) -> Link {
   })
 
   Link { allowed_jump: written.allowed_jump, bit_error_rates: written.bit_error_rates, levels }
+}
+
+// Whether the level's frequency is measured, and it has no samples.
+spec fn is_missed(written: Draft, recorded: Recording, id: Int) -> Bool {
+  written.levels.get(id) is some(level)
+    and level.frequency is none
+    and samples_of(recorded.lines, id) == 0
+}
+
+// Returns the levels that `fill_in` gives a frequency of 0, lightest first.
+pub fn missed_levels(written: Draft, recorded: Recording) -> List<Int> {
+  claim result == range_list(0, written.levels.size).filter(id => is_missed(written, recorded, id))
+
+  var missed = List<Int>()
+  for id, samples in recorded.samples_by_level(written.levels.size) {
+    if samples == 0 and written.levels[id].frequency is none { missed.push(id) }
+  }
+
+  missed
 }
 
 // Returns, for each level, how many of its samples came just after each level.

@@ -133,11 +133,22 @@ def make_recording(rng, link):
     return "\n".join(padded) + rng.choice(["", "\n", "\n\n"])
 
 
+def expected_warning(link, counts):
+    if "frequency" in link["levels"][0] or all(counts):
+        return ""
+    return (
+        f"gentle: warning: the recording has no samples for {counts.count(0)} of the {len(counts)} "
+        f"levels, starting with level {counts.index(0)}, so their harm is ignored. "
+        "Check its unit, or write in the frequencies\n"
+    )
+
+
 def audit(link, text, *options):
     samples = read_samples(link, text)
     written_in, counts = write_in(link, samples)
     result, usual = run_recorded(link, text, *options), run(written_in, *options)
-    assert (result.returncode, result.stderr) == (usual.returncode, usual.stderr)
+    assert result.returncode == usual.returncode
+    assert result.stderr == expected_warning(link, counts) + usual.stderr
     assert re.sub(r"Replayed.*?\n(?=\nEncode)", "", result.stdout, flags=re.DOTALL) == usual.stdout
     if result.returncode == 1:
         return False
@@ -186,3 +197,14 @@ for _ in range(40):
     pattern = f"{rng.getrandbits(bits):0{bits}b}"
     audited += audit(link, make_recording(rng, link), "--dead-line", pattern)
 assert audited >= 25, audited
+
+# A warning that can't be written changes nothing: here standard error is a pipe with no reader.
+link = {"allowed_jump": 9, "bit_error_rates": [0.1, 0.1], "levels": [
+    {"pressure": 0, "costs": [0, 1]}, {"pressure": 9, "costs": [1, 0]}
+]}
+warned = run_recorded(link, "0\n")
+assert warned.stderr == expected_warning(link, [1, 0])
+reader, writer = os.pipe()
+os.close(reader)
+unheard = subprocess.check_output(warned.args, input=json.dumps(link), stderr=writer, text=True)
+assert unheard == warned.stdout
