@@ -1080,3 +1080,52 @@ test "missed levels are warned of before a search that fails, and not for refuse
       == refused("--dead-line must be one 0 or 1 for each bit, and the link has 2")
   })
 }
+
+// Every flip is held here, so one can leave the wearer feeling 0 when 100 was sent.
+test "the summary says that its largest jump leaves holds out" with scenarios {
+  free_holds = link.parse(fingertip).levels.map(level => link.Level { ..level, hold_cost: 0.0 })
+  input = json.encode(Link { ..link.parse(fingertip), levels: free_holds })
+  with_tool(() => {
+    expect run_command("--worst 1", input) == CommandResult {
+      stdout: """
+        Expected harm per sample: 0.00158353
+        With plain binary codewords, which jump too far: 0.284975
+        Largest jump from a single flip, holds left out: 0 of the 40 allowed
+        Single flips: 0 corrected, 24 held, 0 felt as another level
+
+        Encode
+        level  pressure  codeword
+            0         0      1001
+            1         5      0101
+            2        15      1111
+            3        30      1100
+            4        60      0110
+            5       100      1010
+
+        Decode
+        received  felt
+            0000  hold
+            0001  hold
+            0010  hold
+            0011  hold
+            0100  hold
+            0101     1
+            0110     4
+            0111  hold
+            1000  hold
+            1001     0
+            1010     5
+            1011  hold
+            1100     3
+            1101  hold
+            1110  hold
+            1111     2
+
+        Worst single flips
+        sent  bit  received  felt  jump  cost
+           0    0      1000  hold     -     0
+
+        """,
+    }
+  })
+}
