@@ -143,7 +143,11 @@ def audit_harms(link, code, decode, lines):
 def audit_flips(code, decode, lines, flip_rows, worst):
     largest = max(code.jump(sent, decode[received]) for sent, _, received in code.flips)
     assert largest <= code.limit
-    assert re.findall(r"\d+", lines[0]) == [str(largest), str(code.limit)]
+
+    # A hold counts as no jump here, so the words have to say so as well.
+    label, figures = lines[0].split(": ")
+    assert label == "Largest jump from a single flip, holds left out", label
+    assert figures == f"{largest} of the {code.limit} allowed"
 
     kinds = collections.Counter(
         {sent: "corrected", None: "held"}.get(decode[received], "felt")
