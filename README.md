@@ -15,10 +15,10 @@ The first report begins like this, and goes on to the tables:
 
     Expected harm per sample: 0.032836
     With plain binary codewords, which jump too far: 0.298872
-    Largest jump from a single flip: 40 of the 40 allowed
+    Largest jump from a single flip, holds left out: 40 of the 40 allowed
     Single flips: 6 corrected, 6 held, 12 felt as another level
 
-The "largest jump" leaves holds out, and a held level can be further from the true pressure than that.
+Since holds are left out of the largest jump, a held level can be further from the true pressure than that.
 Here, one flip can leave the wearer feeling a pressure of 0 when 100 was sent. Neither a hold nor a run
 of holds is limited. To see what they do, [replay a recording](#using-a-recording).
 

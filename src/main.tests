@@ -26,7 +26,7 @@ test "a small link's whole report" with scenarios {
       stdout: """
         Expected harm per sample: 0.535156
         With plain binary codewords, which jump too far: 0.710938
-        Largest jump from a single flip: 10 of the 10 allowed
+        Largest jump from a single flip, holds left out: 10 of the 10 allowed
         Single flips: 0 corrected, 2 held, 4 felt as another level
 
         Encode
@@ -147,7 +147,7 @@ fn steep_report(least_cost: Str) -> Text {
   """
     Expected harm per sample: 5e+07
     With plain binary codewords: 2.45e+09
-    Largest jump from a single flip: 0 of the 10 allowed
+    Largest jump from a single flip, holds left out: 0 of the 10 allowed
     Single flips: 0 corrected, 4 held, 0 felt as another level
 
     Encode
@@ -379,7 +379,7 @@ test "takes, ties and a level with no samples, in a whole report" with scenarios
       stdout: """
         Expected harm per sample: 0.79198
         With plain binary codewords, which jump too far: 0.267067
-        Largest jump from a single flip: 0 of the 10 allowed
+        Largest jump from a single flip, holds left out: 0 of the 10 allowed
         Single flips: 0 corrected, 12 held, 0 felt as another level
         Replayed harm per sample: 0.796761
         Samples expected beyond the allowed jump: 0.230124 of 6
@@ -433,7 +433,7 @@ test "written numbers are used as written, and the replay goes by the samples" w
       stdout: """
         Expected harm per sample: 1.02
         With plain binary codewords, which jump too far: 0.55
-        Largest jump from a single flip: 0 of the 0 allowed
+        Largest jump from a single flip, holds left out: 0 of the 0 allowed
         Single flips: 0 corrected, 4 held, 0 felt as another level
         Replayed harm per sample: 1.31085
         Samples expected beyond the allowed jump: 0.685455 of 4
@@ -480,7 +480,7 @@ test "the furthest flip may be on a bit that never flips" with scenarios {
       stdout: """
         Expected harm per sample: 0
         With plain binary codewords, which jump too far: 0
-        Largest jump from a single flip: 0 of the 0 allowed
+        Largest jump from a single flip, holds left out: 0 of the 0 allowed
         Single flips: 0 corrected, 4 held, 0 felt as another level
         Replayed harm per sample: 0
         Samples expected beyond the allowed jump: 0 of 4
@@ -522,7 +522,7 @@ test "a grasp's whole report" with scenarios {
       stdout: """
         Expected harm per sample: 0.0382728
         With plain binary codewords, which jump too far: 0.372375
-        Largest jump from a single flip: 40 of the 40 allowed
+        Largest jump from a single flip, holds left out: 40 of the 40 allowed
         Single flips: 5 corrected, 12 held, 7 felt as another level
         Replayed harm per sample: 0.0389011
         Samples expected beyond the allowed jump: 0.00374811 of 22
@@ -613,7 +613,7 @@ test "a dead line's pattern is read with bit 0 on the right" with scenarios {
       stdout: """
         Expected harm per sample: 0.00924
         With plain binary codewords: 0.055
-        Largest jump from a single flip: 0 of the 50 allowed
+        Largest jump from a single flip, holds left out: 0 of the 50 allowed
         Single flips: 6 corrected, 0 held, 0 felt as another level
 
         Encode
@@ -654,7 +654,7 @@ test "a dead line of zeros is felt as level 0" with scenarios {
       stdout: """
         Expected harm per sample: 0.0105345
         With plain binary codewords: 0.0587448
-        Largest jump from a single flip: 30 of the 90 allowed
+        Largest jump from a single flip, holds left out: 30 of the 90 allowed
         Single flips: 9 corrected, 6 held, 1 felt as another level
 
         Encode
@@ -707,7 +707,7 @@ test "a dead line of ones is felt as level 0" with scenarios {
       stdout: """
         Expected harm per sample: 0.0928636
         With plain binary codewords: 0.50338
-        Largest jump from a single flip: 70 of the 100 allowed
+        Largest jump from a single flip, holds left out: 70 of the 100 allowed
         Single flips: 3 corrected, 3 held, 3 felt as another level
 
         Encode
@@ -780,7 +780,7 @@ test "a recording is replayed through the tables with the dead line's pattern" w
       stdout: """
         Expected harm per sample: 0.100524
         With plain binary codewords: 0.564697
-        Largest jump from a single flip: 70 of the 100 allowed
+        Largest jump from a single flip, holds left out: 70 of the 100 allowed
         Single flips: 4 corrected, 1 held, 4 felt as another level
         Replayed harm per sample: 0.100997
         Samples expected beyond the allowed jump: 0 of 20
@@ -936,7 +936,7 @@ test "writing in a report's numbers gives the recording's codewords" with scenar
   summary = """
     Expected harm per sample: 0.004485
     With plain binary codewords: 0.004485
-    Largest jump from a single flip: 20 of the 20 allowed
+    Largest jump from a single flip, holds left out: 20 of the 20 allowed
     Single flips: 0 corrected, 2 held, 4 felt as another level
 
     """

@@ -44,7 +44,7 @@ fn summary(link: Link, found: Scored) -> Text {
 
   "Expected harm per sample: {number(found.harm)}\n"
     + "With plain binary codewords{warning}: {number(untuned.harm(link))}\n"
-    + "Largest jump from a single flip: {largest} of the {link.allowed_jump} allowed\n"
+    + "Largest jump from a single flip, holds left out: {largest} of the {link.allowed_jump} allowed\n"
     + "Single flips: {corrected} corrected, {held} held, "
     + "{all_flips.size - corrected - held} felt as another level\n"
 }

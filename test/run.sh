@@ -25,7 +25,7 @@ cat > link.json <<'END'
   {"pressure": 9, "frequency": 1, "costs": [1, 0], "hold_cost": 1}]}
 END
 expect_exit 0 "$PROGRAM" link.json
-expect_text out 'Largest jump from a single flip: 0 of the 0 allowed'
+expect_text out 'Largest jump from a single flip, holds left out: 0 of the 0 allowed'
 mv out first
 expect_exit 0 "$PROGRAM" link.json
 diff first out
