@@ -3,7 +3,7 @@ import json
 import printf
 import random
 import server/scenarios { CommandResult, run_command, start_command, write_file }
-import ./samples { any_link, any_recording }
+import ./samples { any_link, any_recording, even_link }
 
 const fingertip: [u8] = embed "../examples/fingertip.json"
 
@@ -1124,6 +1124,47 @@ test "the summary says that its largest jump leaves holds out" with scenarios {
         Worst single flips
         sent  bit  received  felt  jump  cost
            0    0      1000  hold     -     0
+
+        """,
+    }
+  })
+}
+
+// The 42nd round is the first to find tables here.
+test "the search goes on past 16 rounds, unless it's given that many" with scenarios {
+  set_time_limit(120s)
+  var crowded = even_link(37, [0.01; 6], 30)
+  for sent in 0..37 {
+    for felt in 0..37 { crowded.levels[sent].costs[felt] = F64((felt - sent).abs()) }
+  }
+
+  input = json.encode(crowded)
+  with_tool(() => {
+    given_up = run_command("--c-header --rounds 16", input)
+    expect given_up.exit_code == 1 and given_up.stdout == ""
+    expect given_up.stderr.starts_with("gentle: found no tables")
+    expect run_command("--c-header", input) == CommandResult {
+      stdout: """
+        #pragma once
+        #include <stdint.h>
+
+        /* Send the low GENTLE_BITS bits of gentle_encode[level], and look up what arrives in
+           gentle_decode. On GENTLE_HOLD, keep the previous level. */
+        #define GENTLE_BITS 6
+        #define GENTLE_HOLD 37
+
+        static const uint8_t gentle_encode[37] = \{
+          63, 39, 53, 5, 37, 36, 45, 33, 43, 41, 57, 40, 9, 60, 29, 12,
+          28, 24, 20, 30, 15, 46, 0, 10, 6, 48, 54, 58, 50, 34, 51, 18,
+          17, 19, 27, 3, 23,
+        };
+
+        static const uint8_t gentle_decode[64] = \{
+          22, 37, 37, 35, 37, 3, 24, 37, 37, 12, 23, 37, 15, 37, 37, 20,
+          37, 32, 31, 33, 18, 37, 37, 36, 17, 37, 37, 34, 16, 14, 19, 37,
+          37, 7, 29, 37, 5, 4, 37, 1, 11, 9, 37, 8, 37, 6, 21, 37,
+          25, 37, 28, 30, 37, 2, 26, 37, 37, 10, 27, 37, 13, 37, 37, 0,
+        };
 
         """,
     }
