@@ -1170,3 +1170,41 @@ test "the search goes on past 16 rounds, unless it's given that many" with scena
     }
   })
 }
+
+fn run_rounds(input: Str, options: Str, rounds: Int) -> CommandResult {
+  run_command("{options} --rounds {rounds}", input)
+}
+
+// With so few swaps, these links need anything from one round to more than 256.
+test "without --rounds, it answers as the fewest from 16 to 256 that find tables" (seed: u32)
+    with scenarios {
+  set_time_limit(120s)
+  var rng = random.new(seed)
+  input = json.encode(even_link(rng.between(11, 13), [0.002, 0.004, 0.01, 0.03], 40))
+  options = "--swaps {rng.between(5, 30)} --seed {seed} --dead-line 0110"
+  with_tool(() => {
+    // More rounds never lose tables, so the fewest can be found by halving.
+    var fewest = 16, enough = 256
+    while fewest < enough {
+      middle = (fewest + enough) / 2
+      if run_rounds(input, options, middle).exit_code == 0 {
+        enough = middle
+      } else {
+        fewest = middle + 1
+      }
+    }
+
+    expect run_command(options, input) == run_rounds(input, options, fewest)
+  })
+}
+
+test "the search goes on to the 256th round, and no further" with scenarios {
+  (seed, needed) = each((3409, 16), (46, 17), (16209, 256), (66, 257))
+  input = json.encode(even_link(12, [0.01; 4], 40))
+  options = "--swaps 12 --seed {seed}"
+  with_tool(() => {
+    expect run_rounds(input, options, needed - 1).exit_code == 1
+    expect run_rounds(input, options, needed).exit_code == 0
+    expect run_command(options, input) == run_rounds(input, options, min(needed, 256))
+  })
+}
