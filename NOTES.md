@@ -26,6 +26,8 @@ None.
     felt as level 0.
 13. No option's value is dropped. An option that's given a value twice is refused.
 14. A team is warned of missed levels exactly when frequencies are measured and some level has no samples.
+15. Without `--rounds`, the answer is that of the fewest rounds from 16 to 256 that find tables, so going
+    on never changes tables that 16 found. A given `--rounds` is obeyed exactly.
 
 ## Other rules
 - A jump that equals the limit is allowed.

@@ -125,6 +125,10 @@ Each round swaps codewords by simulated annealing, with every spare pattern give
 A swap is rescored from the few terms that it changes (src/scorer.stet). The search can miss the best
 tables, and with no spare bit it can miss acceptable ones, so more rounds and swaps may help.
 
+Without `--rounds`, there are 16 rounds. If those find no tables, the search goes on, and answers as
+`--rounds N` would for the smallest N that finds some. It gives up after 256 rounds in all. A given
+`--rounds` is obeyed exactly, even if it's 16.
+
 Rounding hides gains below about 10^-15 of the largest cost from the search. So to mark a sensation as
 never wanted, give it about a million times the usual cost. With 1e18, the swaps may gain nothing, and
 leave many times the harm that they could have. If the largest number among all the `costs` and
@@ -161,6 +165,9 @@ Each of these holds for every link, on any run that finishes.
   acceptable. With the same seed and swaps, more rounds never give costlier tables. It isn't proved that
   the result is the cheapest possible, that swaps gain anything, or that a round ends with the best
   codewords that it tried.
+- **Going on.** Extra rounds never change the answer if the usual ones found tables. Otherwise the tables
+  are those of the fewest rounds that find some, and there are none only if no round within the limit does.
+  That the numbers are 16 and 256, and that a given `--rounds` gets no extra ones, is only tested.
 - **Harm.** The expected harm counts every level and every pattern that it could arrive as. Each adds the
   level's share of the samples, times the chance of that pattern, times the cost of what's then felt or
   the level's `hold_cost` (src/harm_formula.stet). It's never negative or NaN, and for acceptable tables

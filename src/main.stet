@@ -17,12 +17,16 @@ import ./tables { is_inversion }
 
 type Rounds = u16 where it >= 1
 
+// Without --rounds, the search has the usual number, and only goes on if those find no tables.
+const usual_rounds = 16
+const most_rounds = 256
+
 // Assigns codewords to a prosthetic hand's pressure levels, so that bit errors are felt gently.
 data Options {
   file: cli.File?,       // the link, in JSON. Without it, standard input is read
   recording: cli.File?,  // pressures, one on each line, to measure the link by and replay
   dead_line: Text?,      // what a dead line delivers, such as 0000, to use as level 0's codeword
-  rounds: Rounds = 16,   // how many times to start the search afresh
+  rounds: Rounds?,       // how many times to start afresh: 16, or up to 256 if those find nothing
   swaps: u32 = 50_000,   // how many swaps to try in each round
   seed: Int = 1,         // another seed gives another search
   worst: u32 = 10,       // how many of the worst single flips to list
@@ -119,14 +123,14 @@ fn main() -> u8 {
   // The tables that are shown come from those that the search returned, and none are if it found
   // none.
   claim before header.text(shown, chosen) {
-    any search.run(searched, _) returned some(found) {
+    any search.run_until_found(searched, _, _) returned some(found) {
       identical(shown, searched)
         and any cli.read<Options> returned options { is_as_asked(options, shown, found, chosen) }
     }
   }
 
   claim before report.text(shown, chosen, _, _) {
-    any search.run(searched, _) returned some(found) {
+    any search.run_until_found(searched, _, _) returned some(found) {
       identical(shown, searched)
         and any cli.read<Options> returned options { is_as_asked(options, shown, found, chosen) }
     }
@@ -137,7 +141,7 @@ fn main() -> u8 {
     any read_input returned input { identical(shown, input.link) and replayed == input.recorded }
   }
 
-  claim before io.with_stdout(_) { search.run returned some(_) }
+  claim before io.with_stdout(_) { search.run_until_found returned some(_) }
 
   // Costs that are too far apart get one warning, and no level's harm is ignored without one.
   claim before search.run(searched, _) {
@@ -177,8 +181,14 @@ fn main() -> u8 {
     }
   }
 
-  effort = Effort { rounds: options.rounds, swaps: options.swaps, seed: options.seed }
-  found = search.run(given, effort) else return report_error(1, nothing_found(given))
+  effort = Effort {
+    rounds: options.rounds else usual_rounds,
+    swaps: options.swaps,
+    seed: options.seed,
+  }
+
+  found = search.run_until_found(given, effort, options.rounds else most_rounds)
+    else return report_error(1, nothing_found(given))
   chosen = if dead is some(pattern) { dead_line.pin(given, found, pattern) } else { found }
   output = if options.c_header {
     header.text(given, chosen)

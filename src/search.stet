@@ -18,6 +18,10 @@ import ./views { Views }
 // Each round's tables stay in memory until its batch has been offered.
 const rounds_per_batch = 256
 
+// Rounds after the one that first finds tables are wasted, so a search that goes on runs few at
+// once.
+const extra_rounds_per_batch = 16
+
 pub data Effort {
   rounds: u16,
   swaps: u32,  // to try in each round as it lowers the harm. Its other stages are in proportion
@@ -106,6 +110,92 @@ pub proof fn more_rounds_never_cost_more(link: Link, effort: Effort, more: u16) 
   claim if run(link, effort) returns some(shorter)
       and run(link, Effort { ..effort, rounds: more }) returns longer {
     longer is some(found) and found.harm <= shorter.harm
+  }
+}
+
+// Like `run`, but if that finds no tables, it goes on to the first round that does. Returns none if
+// `most_rounds` in all find none.
+pub fn run_until_found(link: Link, effort: Effort, most_rounds: u16) -> Scored? {
+  claim if result is some(found) {
+    is_sound(link, found) and has_best_actions(link, found.tables)
+  }
+
+  claim if run(link, effort) returns usual {
+    if usual is not none or most_rounds <= effort.rounds { identical(result, usual) }
+  }
+
+  // No acceptable round is passed over for a later one, or for none.
+  claim if run(link, effort) returns none {
+    match result {
+      some(found) => any round in Int(effort.rounds)..Int(most_rounds) {
+        found.tables == propose(link, Views.new(link), effort.swaps, effort.seed, round)
+          and every earlier in 0..round {
+            not keeps_rules(
+              link,
+              propose(link, Views.new(link), effort.swaps, effort.seed, earlier),
+            )
+          }
+      }
+      none => every round in 0..Int(most_rounds) {
+        not keeps_rules(link, propose(link, Views.new(link), effort.swaps, effort.seed, round))
+      }
+    }
+  }
+
+  if run(link, effort) is some(found) { return found }
+
+  all_views = Views.new(link)
+  var first = Int(effort.rounds)
+  while first < most_rounds {
+    invariant effort.rounds <= first
+    invariant every round in 0..first {
+      not keeps_rules(link, propose(link, all_views, effort.swaps, effort.seed, round))
+    }
+
+    count = min(extra_rounds_per_batch, most_rounds - first)
+    proposals = parallel.filled_by(
+      count,
+      at => propose(link, all_views, effort.swaps, effort.seed, first + at),
+    )
+    prove every round in first..first + count {
+      identical(
+        proposals[round - first],
+        propose(link, all_views, effort.swaps, effort.seed, round),
+      )
+    }
+
+    if proposals.find_where(tables => tables.is_acceptable(link)) is some(at) {
+      prove identical(
+        proposals[at],
+        propose(link, all_views, effort.swaps, effort.seed, first + at),
+      )
+      prove every round in 0..first + at {
+        not keeps_rules(link, propose(link, all_views, effort.swaps, effort.seed, round))
+      }
+
+      var best = Best.new()
+      best.offer(link, proposals[at])
+      return best.kept
+    }
+
+    first += count
+  }
+
+  none
+}
+
+pub proof fn going_on_answers_as_the_fewest_rounds(
+  link: Link,
+  effort: Effort,
+  most: u16,
+  fewest: u16,
+) {
+  require effort.rounds < fewest <= most
+  claim if run(link, effort) returns none
+      and run(link, Effort { ..effort, rounds: fewest - 1 }) returns none
+      and run(link, Effort { ..effort, rounds: fewest }) returns some(first)
+      and run_until_found(link, effort, most) returns answer {
+    answer is some(found) and found.tables == first.tables
   }
 }
 
