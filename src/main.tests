@@ -3,21 +3,11 @@ import json
 import printf
 import random
 import server/scenarios { CommandResult, run_command, start_command, write_file }
-import ./samples { any_link, any_recording, even_link }
-
-const fingertip: [u8] = embed "../examples/fingertip.json"
-
-// Three levels on two bits. Only the middle one may have two neighbors.
-const small = """
-  \{"allowed_jump": 10, "bit_error_rates": [0.25, 0.125], "levels": [
-    \{"pressure": 0, "frequency": 2, "costs": [0, 1, 4], "hold_cost": 0.5},
-    \{"pressure": 10, "frequency": 1, "costs": [2, 0, 1], "hold_cost": 1},
-    \{"pressure": 20, "frequency": 1, "costs": [8, 3, 0], "hold_cost": 1.5}]}
-  """
-
-fn with_tool(scene: fn()) {
-  scenarios.run(main, autostart: false, files: [("small.json", small)], scene)
+import ./end_to_end/helpers {
+  bare, bare_fingertip, cost_warning, fingertip, grasp, header_opening, no_samples_warning,
+  no_tables_error, refused, run_recorded, small, steep, with_tool,
 }
+import ./samples { any_link, any_recording, even_link }
 
 // By hand, the harm is (10.5 / 2 + 14 / 4 + 33.5 / 4) / 32.
 test "a small link's whole report" with scenarios {
@@ -55,7 +45,8 @@ test "a small link's whole report" with scenarios {
 }
 
 // Nothing ever flips, so no tables beat the plain binary ones.
-test "columns widen for long codewords, and acceptable plain ones get no warning" with scenarios {
+test "columns widen for long codewords, and acceptable plain ones aren't said to jump"
+    with scenarios {
   with_tool(() => {
     input = small.replace("0.25, 0.125", "0, ".repeat(9) + "0").replace(`jump": 10`, `jump": 20`)
     lines = run_command("--swaps 100 --worst 1", input).stdout.lines().map(line => "{line}")
@@ -101,23 +92,15 @@ test "the example runs" with scenarios {
 test "no tables are printed when the jump can't be kept" with scenarios {
   with_tool(() => {
     expect run_command("--swaps 100", input: small.replace(`jump": 10`, `jump": 9`))
-      == CommandResult {
-        exit_code: 1,
-        stderr: "gentle: found no tables that keep every single flip within a jump of 9. "
-          + "Search longer, allow a larger jump, or use 3 bits, which can keep any jump\n",
-      }
+      == CommandResult { exit_code: 1, stderr: no_tables_error(jump: 9, enough_bits: 3) }
   })
 }
 
 test "wrong input and options exit with 2" with scenarios {
   with_tool(() => {
-    expect run_command("x")
-      == CommandResult { exit_code: 2, stderr: "gentle: \"x\": no such file or folder\n" }
-    expect run_command("", input: small.replace("0.125", "2")) == CommandResult {
-      exit_code: 2,
-      stderr: "gentle: \"bit_error_rates[1]\": must be from 0 to 1\n",
-    }
-
+    expect run_command("x") == refused(`"x": no such file or folder`)
+    expect run_command("", input: small.replace("0.125", "2"))
+      == refused(`"bit_error_rates[1]": must be from 0 to 1`)
     expect run_command("", input: "").exit_code == 2
     expect run_command("small.json --rounds 0").exit_code == 2
   })
@@ -130,18 +113,6 @@ test "a reader that goes away ends the tool with 141" with scenarios {
     expect process.wait_for_exit(1m) == 141
   })
 }
-
-fn warning(largest: Str, smallest: Str) -> Text {
-  "gentle: warning: the largest cost ({largest}) is over 1e12 times the smallest ({smallest}), "
-    + "so the search may miss better tables. For a sensation that's never wanted, "
-    + "give about a million times the usual cost\n"
-}
-
-const steep = """
-  \{"allowed_jump": 10, "bit_error_rates": [0.01, 0.02], "levels": [
-    \{"pressure": 0, "frequency": 3, "hold_cost": 1, "costs": [0, 4]},
-    \{"pressure": 10, "frequency": 1, "hold_cost": 2, "costs": [1e12, 0]}]}
-  """
 
 fn steep_report(least_cost: Str) -> Text {
   """
@@ -178,12 +149,13 @@ test "costs that are over 1e12 times apart get a warning, and the usual report" 
     expect run_command("--swaps 100", input: steep.replace(`cost": 1`, `cost": 0.5`))
       == CommandResult {
         stdout: steep_report("0.5"),
-        stderr: warning("1e+12, in level 1", "0.5, in level 0"),
+        stderr: cost_warning("1e+12, in level 1", "0.5, in level 0"),
       }
   })
 }
 
-test "a level that's never sent counts toward the warning, and a cost of 0 doesn't" with scenarios {
+test "a level that's never sent counts toward the cost warning, and a cost of 0 doesn't"
+    with scenarios {
   input = """
     \{"allowed_jump": 10, "bit_error_rates": [0.01, 0.02], "levels": [
       \{"pressure": 0, "frequency": 3, "hold_cost": 0, "costs": [0, 4]},
@@ -192,7 +164,7 @@ test "a level that's never sent counts toward the warning, and a cost of 0 doesn
 
   with_tool(() => {
     result = run_command("--swaps 100", input)
-    expect result.stderr == warning("5e+15, in level 1", "4, in level 0")
+    expect result.stderr == cost_warning("5e+15, in level 1", "4, in level 0")
     expect result.exit_code == 0 and result.stdout.starts_with("Expected harm per sample: 0.0008\n")
   })
 }
@@ -210,7 +182,7 @@ test "costs that are all 0 get no warning" with scenarios {
   })
 }
 
-test "the warning comes before no tables are found, and not for refused input" with scenarios {
+test "the cost warning comes before no tables are found, and not for refused input" with scenarios {
   input = """
     \{"allowed_jump": 5, "bit_error_rates": [0.01], "levels": [
       \{"pressure": 0, "frequency": 1, "hold_cost": 2, "costs": [0, 1e18]},
@@ -220,15 +192,12 @@ test "the warning comes before no tables are found, and not for refused input" w
   with_tool(() => {
     expect run_command("--swaps 100", input) == CommandResult {
       exit_code: 1,
-      stderr: warning("1e+18, in level 0", "1, in level 1")
-        + "gentle: found no tables that keep every single flip within a jump of 5. "
-        + "Search longer, allow a larger jump, or use 2 bits, which can keep any jump\n",
+      stderr: cost_warning("1e+18, in level 0", "1, in level 1")
+        + no_tables_error(jump: 5, enough_bits: 2),
     }
 
-    expect run_command("", input: input.replace("0.01", "2")) == CommandResult {
-      exit_code: 2,
-      stderr: "gentle: \"bit_error_rates[0]\": must be from 0 to 1\n",
-    }
+    expect run_command("", input: input.replace("0.01", "2"))
+      == refused(`"bit_error_rates[0]": must be from 0 to 1`)
   })
 }
 
@@ -253,7 +222,7 @@ fn draw_costs(edit rng: random.Rng, count: Int) -> List<List<Written>> {
   }))
 }
 
-fn expected_warning(rows: [List<Written>]) -> Text {
+fn expected_cost_warning(rows: [List<Written>]) -> Text {
   costs = rows.flat_map(row => row.filter(cost => cost.digits > 0)).sorted()
   smallest = costs.first() else return ""
   largest = costs[costs.size - 1]
@@ -263,10 +232,10 @@ fn expected_warning(rows: [List<Written>]) -> Text {
     "{cost.printed()}, in level {rows.find_where(row => row.has(cost)) else panic("it's in a row")}"
   })
 
-  warning(named[0], named[1])
+  cost_warning(named[0], named[1])
 }
 
-test "any costs get just the warning that's due, and the search's tables" (seed: Int)
+test "any costs get just the cost warning that's due, and the search's tables" (seed: Int)
     with scenarios {
   var rng = random.new(seed)
   count = rng.between(1, 4)
@@ -289,29 +258,11 @@ test "any costs get just the warning that's due, and the search's tables" (seed:
 
   with_tool(() => {
     expect run_command("--rounds 1 --swaps 10 {option}", input)
-      == CommandResult { stdout, stderr: expected_warning(rows) }
+      == CommandResult { stdout, stderr: expected_cost_warning(rows) }
   })
 }
 
-// This leaves out all that a recording can measure.
-const bare = """
-  \{"allowed_jump": 10, "bit_error_rates": [0.01, 0.02, 0.05], "levels": [
-    \{"pressure": 0, "costs": [0, 2, 6, 20]},
-    \{"pressure": 5, "costs": [3, 0, 2, 12]},
-    \{"pressure": 20, "costs": [9, 4, 0, 5]},
-    \{"pressure": 50, "costs": [30, 16, 7, 0]}]}
-  """
-
 const two_takes = "\r\n-0.4\r\n2.5\r\n 2.6\t\r\n1.2e2\r\n\r\n\r\n35.5\r\n12.5"
-
-fn run_recorded(input: [u8], pressures: [u8], options: Str = "") -> CommandResult {
-  write_file("grasp.txt", pressures)
-  run_command("--recording grasp.txt {options}", input)
-}
-
-fn refused(message: Str) -> CommandResult {
-  CommandResult { exit_code: 2, stderr: "gentle: {message}\n" }
-}
 
 test "a recording gives the tables and the figures of its measured numbers" with scenarios {
   written_in = bare
@@ -362,14 +313,16 @@ test "without a recording, nothing may be left out" with scenarios {
   })
 }
 
-test "a written hold_cost counts toward the warning, and a measured one doesn't" with scenarios {
+test "a written hold_cost counts toward the cost warning, and a measured one doesn't"
+    with scenarios {
   input = bare.replace("30", "2e12")
   with_tool(() => {
     measured = run_recorded(input, "5\n5\n5\n5\n")
     expect measured.stdout.contains("    1        4       0.75\n")
     expect measured.stderr == no_samples_warning(3, 4, lightest: 0)
     expect run_recorded(input.replace("2, 12]", `2, 12], "hold_cost": 0.75`), "5\n").stderr
-      == warning("2e+12, in level 3", "0.75, in level 1") + no_samples_warning(3, 4, lightest: 0)
+      == cost_warning("2e+12, in level 3", "0.75, in level 1")
+        + no_samples_warning(3, 4, lightest: 0)
   })
 }
 
@@ -512,10 +465,6 @@ test "the furthest flip may be on a bit that never flips" with scenarios {
   })
 }
 
-// These are README.md's example.
-const bare_fingertip: [u8] = embed "../examples/unmeasured.json"
-const grasp: [u8] = embed "../examples/grasp.txt"
-
 test "a grasp's whole report" with scenarios {
   with_tool(() => {
     expect run_recorded(bare_fingertip, grasp, "--worst 3") == CommandResult {
@@ -579,12 +528,7 @@ test "a grasp's whole report" with scenarios {
 test "a grasp's header has nothing added" with scenarios {
   with_tool(() => {
     expect run_recorded(bare_fingertip, grasp, "--c-header") == CommandResult {
-      stdout: """
-        #pragma once
-        #include <stdint.h>
-
-        /* Send the low GENTLE_BITS bits of gentle_encode[level], and look up what arrives in
-           gentle_decode. On GENTLE_HOLD, keep the previous level. */
+      stdout: header_opening + """
         #define GENTLE_BITS 4
         #define GENTLE_HOLD 6
 
@@ -744,12 +688,7 @@ test "a dead line of ones is felt as level 0" with scenarios {
 test "the header has the dead line's pattern too" with scenarios {
   with_tool(() => {
     expect run_command("--dead-line 001 --c-header", three_levels) == CommandResult {
-      stdout: """
-        #pragma once
-        #include <stdint.h>
-
-        /* Send the low GENTLE_BITS bits of gentle_encode[level], and look up what arrives in
-           gentle_decode. On GENTLE_HOLD, keep the previous level. */
+      stdout: header_opening + """
         #define GENTLE_BITS 3
         #define GENTLE_HOLD 3
 
@@ -834,7 +773,7 @@ test "a wrong pattern is refused before any warning or search" with scenarios {
   })
 }
 
-test "a dead line changes neither the warning nor a search that finds nothing" with scenarios {
+test "a dead line changes neither the cost warning nor a search that finds nothing" with scenarios {
   input = steep.replace("0.01, 0.02", "0.01").replace(`jump": 10`, `jump": 9`).replace("e12", "e18")
   with_tool(() => {
     usual = run_command("--swaps 100", input)
@@ -1029,22 +968,11 @@ test "any report's numbers, written in, give the link that was measured" (seed: 
   })
 }
 
-fn no_samples_warning(missed: Int, levels: Int, lightest: Int) -> Text {
-  "gentle: warning: the recording has no samples for {missed} of the {levels} levels, "
-    + "starting with level {lightest}, so their harm is ignored. "
-    + "Check its unit, or write in the frequencies\n"
-}
-
 test "a grasp in the wrong unit gets a warning, and the usual header" with scenarios {
   tenths = "0 0 0.1 0 0.4 0.6 1.4 1.6 2.8 3.3 3.1 3 5.8 6.2 9.7 10 10.4 9.9 0 0 0.1 0 "
   with_tool(() => {
     expect run_recorded(bare_fingertip, tenths.replace(" ", "\n"), "--c-header") == CommandResult {
-      stdout: """
-        #pragma once
-        #include <stdint.h>
-
-        /* Send the low GENTLE_BITS bits of gentle_encode[level], and look up what arrives in
-           gentle_decode. On GENTLE_HOLD, keep the previous level. */
+      stdout: header_opening + """
         #define GENTLE_BITS 4
         #define GENTLE_HOLD 6
 
@@ -1144,12 +1072,7 @@ test "the search goes on past 16 rounds, unless it's given that many" with scena
     expect given_up.exit_code == 1 and given_up.stdout == ""
     expect given_up.stderr.starts_with("gentle: found no tables")
     expect run_command("--c-header", input) == CommandResult {
-      stdout: """
-        #pragma once
-        #include <stdint.h>
-
-        /* Send the low GENTLE_BITS bits of gentle_encode[level], and look up what arrives in
-           gentle_decode. On GENTLE_HOLD, keep the previous level. */
+      stdout: header_opening + """
         #define GENTLE_BITS 6
         #define GENTLE_HOLD 37
 
