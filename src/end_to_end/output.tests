@@ -1,7 +1,8 @@
-// These tests run the real main on a simulated machine.
+// The report and the C header, for a link that has all its numbers.
 import json
 import server/scenarios { CommandResult, run_command, start_command }
-import ./end_to_end/helpers { fingertip, small, with_tool }
+import ../link { Link }
+import ./helpers { fingertip, small, with_tool }
 
 // By hand, the harm is (10.5 / 2 + 14 / 4 + 33.5 / 4) / 32.
 test "a small link's whole report" with scenarios {
@@ -38,6 +39,13 @@ test "a small link's whole report" with scenarios {
   })
 }
 
+test "the example runs" with scenarios {
+  with_tool(() => {
+    result = run_command("--rounds 4 --swaps 100", input: fingertip)
+    expect result.exit_code == 0 and result.stdout.contains("of the 40 allowed")
+  })
+}
+
 // Nothing ever flips, so no tables beat the plain binary ones.
 test "columns widen for long codewords, and acceptable plain ones aren't said to jump"
     with scenarios {
@@ -49,45 +57,6 @@ test "columns widen for long codewords, and acceptable plain ones aren't said to
     expect lines[12..14] == ["  received  felt", "0000000000     0"]
     expect lines.last_items(2)
       == ["sent  bit    received  felt  jump  cost", "   2    1  0000000000     0    20     8"]
-  })
-}
-
-test "the same tables as a C header" with scenarios {
-  with_tool(() => {
-    expect run_command("small.json --swaps 100 --c-header").stdout.ends_with("""
-      #define GENTLE_BITS 2
-      #define GENTLE_HOLD 3
-
-      static const uint8_t gentle_encode[3] = \{
-        3, 1, 0,
-      };
-
-      static const uint8_t gentle_decode[4] = \{
-        2, 1, 3, 0,
-      };
-
-      """)
-  })
-}
-
-test "standard input gives the same report as a file" with scenarios {
-  with_tool(() => {
-    expect run_command("--swaps 100", input: small) == run_command("small.json --swaps 100")
-  })
-}
-
-test "the example runs" with scenarios {
-  with_tool(() => {
-    result = run_command("--rounds 4 --swaps 100", input: fingertip)
-    expect result.exit_code == 0 and result.stdout.contains("of the 40 allowed")
-  })
-}
-
-test "a reader that goes away ends the tool with 141" with scenarios {
-  with_tool(() => {
-    process = start_command("small.json --swaps 100")
-    process.close_output()
-    expect process.wait_for_exit(1m) == 141
   })
 }
 
@@ -137,5 +106,37 @@ test "the summary says that its largest jump leaves holds out" with scenarios {
 
         """,
     }
+  })
+}
+
+test "the same tables as a C header" with scenarios {
+  with_tool(() => {
+    expect run_command("small.json --swaps 100 --c-header").stdout.ends_with("""
+      #define GENTLE_BITS 2
+      #define GENTLE_HOLD 3
+
+      static const uint8_t gentle_encode[3] = \{
+        3, 1, 0,
+      };
+
+      static const uint8_t gentle_decode[4] = \{
+        2, 1, 3, 0,
+      };
+
+      """)
+  })
+}
+
+test "standard input gives the same report as a file" with scenarios {
+  with_tool(() => {
+    expect run_command("--swaps 100", input: small) == run_command("small.json --swaps 100")
+  })
+}
+
+test "a reader that goes away ends the tool with 141" with scenarios {
+  with_tool(() => {
+    process = start_command("small.json --swaps 100")
+    process.close_output()
+    expect process.wait_for_exit(1m) == 141
   })
 }
