@@ -182,6 +182,64 @@ test "the header has the dead line's pattern too" with scenarios {
   })
 }
 
+test "a pattern of nine bits widens the header's codewords" with scenarios {
+  input = """
+    \{"allowed_jump": 0, "bit_error_rates": [0.01, 0.02, 0.03, 0.04, 0.05, 0.06, 0.07, 0.08, 0.09],
+      "levels": [
+      \{"pressure": 0, "frequency": 3, "hold_cost": 0.5, "costs": [0, 4]},
+      \{"pressure": 50, "frequency": 1, "hold_cost": 1, "costs": [9, 0]}]}
+    """
+
+  with_tool(() => {
+    expect run_command("--swaps 1000 --dead-line 100000000 --c-header", input) == CommandResult {
+      stdout: header_opening + """
+        #define GENTLE_BITS 9
+        #define GENTLE_HOLD 2
+
+        static const uint16_t gentle_encode[2] = \{
+          256, 255,
+        };
+
+        static const uint8_t gentle_decode[512] = \{
+          0, 0, 0, 0, 0, 0, 0, 2, 0, 0, 0, 2, 0, 2, 0, 1,
+          0, 0, 0, 2, 0, 2, 0, 1, 0, 0, 0, 1, 0, 1, 1, 1,
+          0, 0, 0, 2, 0, 0, 0, 1, 0, 0, 0, 1, 0, 1, 1, 1,
+          0, 0, 0, 1, 0, 1, 1, 1, 0, 1, 2, 1, 2, 1, 1, 1,
+          0, 0, 0, 2, 0, 0, 0, 1, 0, 0, 0, 1, 0, 1, 1, 1,
+          0, 0, 0, 1, 0, 1, 2, 1, 0, 1, 2, 1, 2, 1, 1, 1,
+          0, 0, 0, 1, 0, 1, 2, 1, 0, 1, 2, 1, 2, 1, 1, 1,
+          0, 2, 2, 1, 2, 1, 1, 1, 2, 1, 1, 1, 1, 1, 1, 1,
+          0, 0, 0, 0, 0, 0, 0, 1, 0, 0, 0, 1, 0, 1, 1, 1,
+          0, 0, 0, 1, 0, 1, 2, 1, 0, 1, 2, 1, 2, 1, 1, 1,
+          0, 0, 0, 1, 0, 1, 2, 1, 0, 1, 2, 1, 2, 1, 1, 1,
+          0, 2, 2, 1, 2, 1, 1, 1, 2, 1, 1, 1, 1, 1, 1, 1,
+          0, 0, 0, 1, 0, 1, 2, 1, 0, 2, 2, 1, 2, 1, 1, 1,
+          0, 2, 2, 1, 2, 1, 1, 1, 2, 1, 1, 1, 1, 1, 1, 1,
+          0, 2, 2, 1, 2, 1, 1, 1, 2, 1, 1, 1, 1, 1, 1, 1,
+          0, 1, 1, 1, 1, 1, 1, 1, 1, 1, 1, 1, 1, 1, 1, 1,
+          0, 0, 0, 0, 0, 0, 0, 0, 0, 0, 0, 0, 0, 0, 0, 2,
+          0, 0, 0, 0, 0, 0, 0, 2, 0, 0, 0, 2, 0, 2, 2, 1,
+          0, 0, 0, 0, 0, 0, 0, 2, 0, 0, 0, 2, 0, 2, 2, 1,
+          0, 0, 0, 2, 0, 2, 0, 1, 0, 2, 0, 1, 0, 1, 1, 1,
+          0, 0, 0, 0, 0, 0, 0, 2, 0, 0, 0, 2, 0, 2, 0, 1,
+          0, 0, 0, 2, 0, 2, 0, 1, 0, 2, 0, 1, 0, 1, 1, 1,
+          0, 0, 0, 2, 0, 2, 0, 1, 0, 0, 0, 1, 0, 1, 1, 1,
+          0, 0, 0, 1, 0, 1, 1, 1, 0, 1, 1, 1, 2, 1, 1, 1,
+          0, 0, 0, 0, 0, 0, 0, 2, 0, 0, 0, 2, 0, 2, 0, 1,
+          0, 0, 0, 2, 0, 2, 0, 1, 0, 0, 0, 1, 0, 1, 1, 1,
+          0, 0, 0, 2, 0, 2, 0, 1, 0, 0, 0, 1, 0, 1, 1, 1,
+          0, 0, 0, 1, 0, 1, 1, 1, 0, 1, 2, 1, 2, 1, 1, 1,
+          0, 0, 0, 2, 0, 0, 0, 1, 0, 0, 0, 1, 0, 1, 1, 1,
+          0, 0, 0, 1, 0, 1, 1, 1, 0, 1, 2, 1, 2, 1, 1, 1,
+          0, 0, 0, 1, 0, 1, 2, 1, 0, 1, 2, 1, 2, 1, 1, 1,
+          0, 1, 2, 1, 2, 1, 1, 1, 2, 1, 1, 1, 1, 1, 1, 1,
+        };
+
+        """,
+    }
+  })
+}
+
 test "a recording is replayed through the tables with the dead line's pattern" with scenarios {
   input = """
     \{"allowed_jump": 100, "bit_error_rates": [0.01, 0.03, 0.08], "levels": [

@@ -46,6 +46,51 @@ test "the example runs" with scenarios {
   })
 }
 
+test "the example's whole report, with no swaps and no flips listed" with scenarios {
+  with_tool(() => {
+    expect run_command("--rounds 1 --swaps 0 --worst 0", fingertip) == CommandResult {
+      stdout: """
+        Expected harm per sample: 0.0534474
+        With plain binary codewords, which jump too far: 0.298872
+        Largest jump from a single flip, holds left out: 40 of the 40 allowed
+        Single flips: 3 corrected, 15 held, 6 felt as another level
+
+        Encode
+        level  pressure  codeword
+            0         0      0000
+            1         5      1001
+            2        15      1010
+            3        30      0011
+            4        60      0110
+            5       100      1111
+
+        Decode
+        received  felt
+            0000     0
+            0001     1
+            0010  hold
+            0011     3
+            0100  hold
+            0101  hold
+            0110     4
+            0111     4
+            1000     0
+            1001     1
+            1010     2
+            1011  hold
+            1100  hold
+            1101  hold
+            1110  hold
+            1111     5
+
+        Worst single flips
+        sent  bit  received  felt  jump  cost
+
+        """,
+    }
+  })
+}
+
 // Nothing ever flips, so no tables beat the plain binary ones.
 test "columns widen for long codewords, and acceptable plain ones aren't said to jump"
     with scenarios {

@@ -20,6 +20,33 @@ test "without a recording, nothing may be left out" with scenarios {
   })
 }
 
+test "without a recording, a missing number is named unless a fault comes before it"
+    with scenarios {
+  input = small.replace(`"frequency": 1, "costs": [2`, `"costs": [2`)
+  with_tool(() => {
+    is_needed = refused(`"levels[1].frequency": is needed`)
+    expect run_command("", input) == is_needed
+    expect run_command("", input.replace("[8,", "[-8,")) == is_needed
+    expect run_command("", input.replace(`pressure": 20`, `pressure": 10`)) == is_needed
+    expect run_command("", input.replace("[0,", "[-1,"))
+      == refused(`"levels[0].costs[0]": must be from 0 to 1e100`)
+  })
+}
+
+test "with a recording, a number that may be left out can't be null" with scenarios {
+  with_tool(() => {
+    expect run_recorded(small.replace(`cost": 1}`, `cost": null}`), "5\n9\n")
+      == refused(`"levels[1].hold_cost": is null`)
+  })
+}
+
+test "if the link and the recording are both wrong, only the link's error is given" with scenarios {
+  with_tool(() => {
+    expect run_recorded(bare.replace(`pressure": 0`, `pressure": 5`), "x\n")
+      == refused("each level's pressure must be above the one before")
+  })
+}
+
 test "a wrong recording is refused before any warning" with scenarios {
   huge = bare.replace("30", "1e18")
   with_tool(() => {

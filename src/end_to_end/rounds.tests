@@ -48,6 +48,60 @@ test "the search goes on past 16 rounds, unless it's given that many" with scena
   })
 }
 
+test "tables from the 17th round get the dead line's pattern too" with scenarios {
+  input = json.encode(even_link(12, [0.01; 4], 40))
+  with_tool(() => {
+    expect run_command("--swaps 12 --seed 46 --dead-line 1111 --worst 2", input) == CommandResult {
+      stdout: """
+        Expected harm per sample: 0.310708
+        With plain binary codewords, which jump too far: 0.585368
+        Largest jump from a single flip, holds left out: 40 of the 40 allowed
+        Single flips: 0 corrected, 8 held, 40 felt as another level
+
+        Encode
+        level  pressure  codeword
+            0         0      1111
+            1        10      0011
+            2        20      1011
+            3        30      0111
+            4        40      1101
+            5        50      0001
+            6        60      1001
+            7        70      0101
+            8        80      1100
+            9        90      0000
+           10       100      1000
+           11       110      0100
+
+        Decode
+        received  felt
+            0000     9
+            0001     5
+            0010  hold
+            0011     1
+            0100    11
+            0101     7
+            0110  hold
+            0111     3
+            1000    10
+            1001     6
+            1010  hold
+            1011     2
+            1100     8
+            1101     4
+            1110  hold
+            1111     0
+
+        Worst single flips
+        sent  bit  received  felt  jump  cost
+           0    1      1101     4    40    16
+           1    1      0001     5    40    16
+
+        """,
+    }
+  })
+}
+
 fn run_rounds(input: Str, options: Str, rounds: Int) -> CommandResult {
   run_command("{options} --rounds {rounds}", input)
 }

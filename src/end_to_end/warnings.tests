@@ -212,3 +212,60 @@ test "missed levels are warned of before a search that fails, and not for refuse
       == refused("--dead-line must be one 0 or 1 for each bit, and the link has 2")
   })
 }
+
+test "both warnings come with the usual report, and the one about costs is first" with scenarios {
+  input = """
+    \{"allowed_jump": 10, "bit_error_rates": [0.01, 0.02, 0.05], "levels": [
+      \{"pressure": 0, "costs": [0, 2, 6, 20]},
+      \{"pressure": 5, "costs": [3, 0, 2, 12], "hold_cost": 0.123456789},
+      \{"pressure": 20, "costs": [9, 4, 0, 5]},
+      \{"pressure": 50, "costs": [2000000000000.0, 16, 7, 0]}]}
+    """
+
+  pressures = "-1e999\n2.5\n2.50000000000000000001\n1e999\n"
+  with_tool(() => {
+    expect run_recorded(input, pressures, "--worst 1") == CommandResult {
+      stdout: """
+        Expected harm per sample: 9.5e+07
+        With plain binary codewords, which jump too far: 9.5e+07
+        Largest jump from a single flip, holds left out: 0 of the 10 allowed
+        Single flips: 0 corrected, 12 held, 0 felt as another level
+        Replayed harm per sample: 3.0645e+09
+        Samples expected beyond the allowed jump: 0.0804195 of 4
+        Furthest from a single flip, holds included: 45, on line 4
+
+        Recording
+        level  samples    hold_cost
+            0        2            0
+            1        1  0.123456789
+            2        0            9
+            3        1           16
+
+        Encode
+        level  pressure  codeword
+            0         0       000
+            1         5       110
+            2        20       101
+            3        50       011
+
+        Decode
+        received  felt
+             000     0
+             001  hold
+             010  hold
+             011     3
+             100  hold
+             101     2
+             110     1
+             111  hold
+
+        Worst single flips
+        sent  bit  received  felt  jump  cost
+           3    0       010  hold     -    16
+
+        """,
+      stderr: cost_warning("2e+12, in level 3", "0.123457, in level 1")
+        + no_samples_warning(1, 4, lightest: 2),
+    }
+  })
+}
