@@ -1,34 +1,36 @@
 // A link as the team wrote it. With a recording, it may leave out the numbers that can be measured.
-import json { Json }
-import ./link { Amount, Link, Pressure, Rate, max_bits, max_levels }
+import json
+import ./link { Amount, LevelOf, Link, LinkOf }
 
-pub data DraftLevel {
-  pressure: Pressure,
-  frequency: Amount?,
-  costs: List<Amount>,
-  hold_cost: Amount?,
+pub type DraftLevel = LevelOf<Amount?>
+
+pub type Draft = LinkOf<Amount?>
+  where every level in it.levels {
+    (level.frequency is none) == (it.levels[0].frequency is none)
+  }, "frequency must be given for all levels or for none",
+    it.levels.any(level => level.frequency != 0.0), "some level's frequency must be above 0"
+
+// Only a link that has a recording to be measured by may leave numbers out.
+pub fn parse(input: [u8], has_recording: Bool) -> Draft {
+  claim if succeeds { has_recording or leaves_nothing_out(result) }
+
+  written = json.decode_strict<Draft>(input) catch e {
+    if not has_recording { refuse_missing_numbers(input) }
+    fail e
+  }
+
+  if has_recording or written.is_complete() { return written }
+  refuse_missing_numbers(input)
+  panic("a number is missing")
 }
 
-// It has each of a Link's rules, so that filling it in always gives one.
-pub data Draft { allowed_jump: Pressure, bit_error_rates: List<Rate>, levels: List<DraftLevel> }
-  where 1 <= bit_error_rates.size <= max_bits, "bit_error_rates must have from 1 to 12 rates",
-    1 <= levels.size <= max_levels, "there must be from 1 to 256 levels",
-    levels.size <= 1 << bit_error_rates.size,
-    "there are too few bits to give each level its own codeword",
-    every id in 1..levels.size { levels[id - 1].pressure < levels[id].pressure },
-    "each level's pressure must be above the one before",
-    every level in levels { level.costs.size == levels.size },
-    "each level's costs must have one number for every level",
-    every id, level in levels { level.costs[id] == 0.0 },
-    "the cost of feeling the level that was sent must be 0",
-    every level in levels { (level.frequency is none) == (levels[0].frequency is none) },
-    "frequency must be given for all levels or for none",
-    levels.any(level => level.frequency != 0.0), "some level's frequency must be above 0"
+// Reads wrong input again with every number required. So a missing one is named as any other field
+// is, and only if it's the first fault in the text.
+fn refuse_missing_numbers(input: [u8]) { _ = json.decode_strict<LinkOf<Amount>>(input) }
 
-pub DraftLevel is Json { null_is_none = false }
-pub Draft is Json
-
-pub fn parse(input: [u8]) -> Draft { json.decode_strict<Draft>(input) }
+fn Draft.is_complete(self) -> Bool {
+  @levels.all(level => level.frequency is not none and level.hold_cost is not none)
+}
 
 // Whether the link has every number that was written, just as it was written.
 pub spec fn is_kept_in(written: Draft, link: Link) -> Bool {
@@ -46,17 +48,4 @@ pub spec fn is_kept_in(written: Draft, link: Link) -> Bool {
 
 pub spec fn leaves_nothing_out(written: Draft) -> Bool {
   every level in written.levels { level.frequency is not none and level.hold_cost is not none }
-}
-
-pub fn of(link: Link) -> Draft {
-  claim is_kept_in(result, link) and leaves_nothing_out(result)
-
-  levels = link.levels.map(level => DraftLevel {
-    pressure: level.pressure,
-    frequency: level.frequency,
-    costs: level.costs,
-    hold_cost: level.hold_cost,
-  })
-
-  Draft { allowed_jump: link.allowed_jump, bit_error_rates: link.bit_error_rates, levels }
 }

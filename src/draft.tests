@@ -1,5 +1,3 @@
-import ./link
-
 const sample = """
   \{"allowed_jump": 30, "bit_error_rates": [0.25, 0.125], "levels": [
     \{"pressure": 0, "frequency": 6, "costs": [0, 1, 9], "hold_cost": 0.5},
@@ -8,23 +6,24 @@ const sample = """
   """
 
 fn refusal(input: Str) -> Text {
-  _ = parse(input) catch e { return "{e}" }
+  _ = parse(input, has_recording: true) catch e { return "{e}" }
   "accepted"
 }
 
 test "any hold_cost may be left out, and frequency for all levels or for none" {
-  expect parse(sample.replace(`, "hold_cost": 1`, "")).levels.map(level => level.hold_cost)
+  expect parse(sample.replace(`, "hold_cost": 1`, ""), has_recording: true).levels
+      .map(level => level.hold_cost)
     == [0.5, none, 2.0]
 
   first = `"frequency": 6,`
   others = `"frequency": 0,`
-  expect parse(sample.replace(first, "").replace(others, "")).levels
+  expect parse(sample.replace(first, "").replace(others, ""), has_recording: true).levels
     .all(level => level.frequency is none)
   expect refusal(sample.replace(each(first, others), ""))
     == "frequency must be given for all levels or for none"
 }
 
-test "whatever else is wrong with a link is refused in the same words" {
+test "whatever else is wrong with a link is refused in the same words as without a recording" {
   (before, after) = each(
     ("0.25, 0.125", ""),
     ("0.25, 0.125", "0,0,0,0,0,0,0,0,0,0,0,0,1"),
@@ -42,7 +41,7 @@ test "whatever else is wrong with a link is refused in the same words" {
     ("hold_cost", "hold_costs"),
   )
   input = sample.replace(before, after)
-  _ = link.parse(input) catch e {
+  _ = parse(input, has_recording: false) catch e {
     expect refusal(input) == "{e}"
     return
   }

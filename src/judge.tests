@@ -1,5 +1,5 @@
 import random
-import ./link { Link, Rate }
+import ./link { Link, LinkOf, Rate }
 import ./samples {
   any_codewords, any_start, either_link, even_link, near_swap, odd_link, shaped_link, wide_link,
 }
@@ -52,7 +52,7 @@ test "it gives up on a link that's tiny, or never goes wrong" {
 
 test "it gives up on many levels whose costs follow no pattern" {
   var rng = random.new(1)
-  link = Link {
+  link = LinkOf {
     ..odd_link(edit rng, 6, 30),
     allowed_jump: 1000,
     bit_error_rates: List.filled(6, Rate(0.1)),

@@ -17,17 +17,19 @@ pub type Pressure = u32
 pub type Amount = F64 where 0.0 <= it <= 1e100, "must be from 0 to 1e100"
 pub type Rate = F64 where 0.0 <= it <= 1.0, "must be from 0 to 1"
 
-pub data Level {
+// N is the type of the two numbers that a recording can measure. It's optional in a Draft
+// (draft.stet), which may leave them out.
+pub data LevelOf<N> {
   pressure: Pressure,
-  frequency: Amount,
+  frequency: N,
   costs: List<Amount>,  // the harm of feeling each level when this one was sent
-  hold_cost: Amount,    // the harm of still feeling the previous level when this one was sent
+  hold_cost: N,         // the harm of still feeling the previous level when this one was sent
 }
 
-pub data Link {
+pub data LinkOf<N> {
   allowed_jump: Pressure,
   bit_error_rates: List<Rate>,  // the lowest bit is first
-  levels: List<Level>,
+  levels: List<LevelOf<N>>,
 }
   where 1 <= bit_error_rates.size <= max_bits, "bit_error_rates must have from 1 to 12 rates",
     1 <= levels.size <= max_levels, "there must be from 1 to 256 levels",
@@ -38,13 +40,15 @@ pub data Link {
     every level in levels { level.costs.size == levels.size },
     "each level's costs must have one number for every level",
     every id, level in levels { level.costs[id] == 0.0 },
-    "the cost of feeling the level that was sent must be 0",
-    levels.any(level => level.frequency > 0.0), "some level's frequency must be above 0"
+    "the cost of feeling the level that was sent must be 0"
 
-pub Level is Json
-pub Link is Json
+pub LevelOf<N: Json> is Json { null_is_none = false }
+pub LinkOf<N: Json> is Json
 
-pub fn parse(input: [u8]) -> Link { json.decode_strict<Link>(input) }
+pub type Level = LevelOf<Amount>
+
+// A link with all its numbers. Shares are fractions of the total frequency, so that can't be 0.
+pub type Link = LinkOf<Amount> where it.levels.any(level => level.frequency > 0.0)
 
 pub fn Link.bits(self) -> Int { @bit_error_rates.size }
 pub fn Link.pattern_count(self) -> Int { 1 << @bits() }

@@ -1,3 +1,5 @@
+import ./samples { parse_link }
+
 const sample = """
   \{"allowed_jump": 30, "bit_error_rates": [0.25, 0.125], "levels": [
     \{"pressure": 0, "frequency": 6, "costs": [0, 1, 9], "hold_cost": 0.5},
@@ -6,21 +8,21 @@ const sample = """
   """
 
 test "a link's shares and chances, worked by hand" {
-  link = parse(sample)
+  link = parse_link(sample)
   expect link.bits() == 2 and link.pattern_count() == 4
   expect link.shares() == [0.75, 0.25, 0.0]
   expect link.damage_chances() == [21.0 / 32.0, 7.0 / 32.0, 3.0 / 32.0, 1.0 / 32.0]
 }
 
 test "a jump may reach the limit, in either direction, but not pass it" {
-  link = parse(sample)
+  link = parse_link(sample)
   expect link.allows(0, 1) and link.allows(1, 0)
   expect not link.allows(1, 2) and not link.allows(2, 1)
 }
 
 // Returns why the sample is refused after one change to its text.
 fn refusal(before: Str, after: Str) -> Text {
-  _ = parse(sample.replace(before, after)) catch e { return "{e}" }
+  _ = parse_link(sample.replace(before, after)) catch e { return "{e}" }
   "accepted"
 }
 
@@ -40,6 +42,6 @@ test refusal {
 }
 
 test "a link needs a level that's sometimes sent" {
-  expect parse(`{"allowed_jump": 0, "bit_error_rates": [0], "levels": []}`) fails
-  expect parse(sample.replace(": 6,", ": 0,").replace(": 2,", ": 0,")) fails
+  expect parse_link(`{"allowed_jump": 0, "bit_error_rates": [0], "levels": []}`) fails
+  expect parse_link(sample.replace(": 6,", ": 0,").replace(": 2,", ": 0,")) fails
 }

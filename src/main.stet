@@ -53,17 +53,16 @@ fn read_input(options: Options) -> Input {
   }
 
   text = io.reader_or_stdin(options.file?.path()).read_all()
-  file = options.recording else {
-    given = link.parse(text)
-    return Input { written: draft.of(given), link: given, recorded: none }
-  }
+  written = draft.parse(text, has_recording: options.recording is not none)
+  recorded = if options.recording is some(file) { read_recording(file, written) } else { none }
+  given = measure.fill_in(written, recorded else recording.empty)
+  Input { written, link: given, recorded }
+}
 
-  written = draft.parse(text)
+fn read_recording(file: cli.File, written: Draft) -> Recording {
   var parser = recording.Parser.new(written.levels.map(level => level.pressure))
   io.reader(file.path()).each_line(line => parser.add(line))
-  recorded = parser.finish()
-  given = measure.fill_in(written, recorded)
-  Input { written, link: given, recorded }
+  parser.finish()
 }
 
 fn wrong_pattern(given: Link) -> Text {

@@ -1,6 +1,6 @@
 // Fills in the numbers that a draft leaves out, from a recording.
 import ./draft { Draft, is_kept_in }
-import ./link { Amount, Level, Link }
+import ./link { Amount, Level, Link, LinkOf }
 import ./recording { Recording, samples_of }
 
 // Whether each frequency that was left out is the level's number of samples.
@@ -36,7 +36,7 @@ pub fn fill_in(written: Draft, recorded: Recording) -> Link {
     }
   })
 
-  Link { allowed_jump: written.allowed_jump, bit_error_rates: written.bit_error_rates, levels }
+  LinkOf { allowed_jump: written.allowed_jump, bit_error_rates: written.bit_error_rates, levels }
 }
 
 // Whether the level's frequency is measured, and it has no samples.

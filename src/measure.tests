@@ -3,7 +3,7 @@ import ./draft { DraftLevel }
 import ./samples { any_link, any_recording }
 
 fn bare_draft(costs: [List<Amount>]) -> Draft {
-  Draft {
+  LinkOf {
     allowed_jump: 10,
     bit_error_rates: [0.1, 0.1],
     levels: List.filled_by(costs.size, id => DraftLevel {
@@ -60,11 +60,11 @@ test "written numbers are kept, and the rest are measured a sample at a time" (s
     }
   }
 
-  written = Draft {
+  written = LinkOf {
     allowed_jump: expected.allowed_jump,
     bit_error_rates: expected.bit_error_rates,
     levels,
   }
 
-  expect fill_in(written, recorded) == Link { ..expected, levels: measured }
+  expect fill_in(written, recorded) == LinkOf { ..expected, levels: measured }
 }

@@ -9,6 +9,8 @@ pub type Line = u8?
 
 pub data Recording { lines: List<Line> }
 
+pub const empty = Recording { lines: [] }
+
 pub fn Recording.sample_count(self) -> Int { @lines.count(line => line is not none) }
 
 pub spec fn samples_of(lines: [Line], level: Int) -> Int {

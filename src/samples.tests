@@ -1,13 +1,20 @@
 // Links for the other tests to use.
 import random
+import ./draft
 import ./layout { Layout, Swap }
-import ./link { Amount, Level, Link, Pattern, Rate }
+import ./link { Amount, Level, Link, LinkOf, Pattern, Rate }
+import ./measure
 import ./recording { Line, Recording }
 import ./starts { Start }
 
+// Reads a link as the command does when it has no recording.
+pub fn parse_link(input: [u8]) -> Link {
+  measure.fill_in(draft.parse(input, has_recording: false), recording.empty)
+}
+
 // Equally frequent levels at pressures 0, 10, 20…, where being n levels out costs n squared.
 pub fn even_link(levels: Int, rates: [F64], allowed_jump: u32, hold_cost: F64 = 1.0) -> Link {
-  Link {
+  LinkOf {
     allowed_jump,
     bit_error_rates: rates.map(rate => Rate(rate)),
     levels: List.filled_by(levels, sent => Level {
@@ -33,7 +40,7 @@ pub fn odd_link(edit rng: random.Rng, bits: Int, level_count: Int) -> Link {
     })
   }
 
-  Link {
+  LinkOf {
     allowed_jump: u32(rng.below(pressure + 1)),
     bit_error_rates: List.filled_by(bits, _ => Rate(rates[rng.below(rates.size)])),
     levels,
@@ -107,7 +114,7 @@ fn Costs.cost(self, sent: Int, felt: Int) -> Amount {
 
 // Levels at pressures 0, 1, 2…, of which the lightest are sent the most.
 pub fn shaped_link(count: Int, bits: Int, allowed_jump: Int, rates: Rates, costs: Costs) -> Link {
-  Link {
+  LinkOf {
     allowed_jump: u32(allowed_jump),
     bit_error_rates: List.filled_by(bits, bit => rates.rate(bit)),
     levels: List.filled_by(count, sent => Level {

@@ -1,3 +1,4 @@
+import ./link { LinkOf }
 import ./plain_search
 import ./samples {
   Costs, Rates, any_link, either_link, even_link, odd_link, shaped_link, wide_link,
@@ -65,7 +66,7 @@ test "a single level needs no search" {
 test "rounds past the first batch are new ones" {
   // With no swaps, a round just proposes its start, so a longer search keeps finding better ones.
   var rng = random.new(3)
-  link = Link { ..odd_link(edit rng, 4, 8), allowed_jump: 1000 }
+  link = LinkOf { ..odd_link(edit rng, 4, 8), allowed_jump: 1000 }
   expect least_found(link, Effort { rounds: 8 * rounds_per_batch + 1, swaps: 0, seed: 1 })
     < least_found(link, Effort { rounds: rounds_per_batch, swaps: 0, seed: 1 })
 }
@@ -129,7 +130,7 @@ test "with a bit to spare, one round finds tables, however small the jump" (seed
   var rng = random.new(seed)
   bits = rng.between(1, 9)
   count = min(1 << (bits - 1), rng.between(1, 64))
-  link = Link { ..odd_link(edit rng, bits, count), allowed_jump: 0 }
+  link = LinkOf { ..odd_link(edit rng, bits, count), allowed_jump: 0 }
   expect run(link, Effort { rounds: 1, swaps, seed }) is not none
 }
 

@@ -13,44 +13,44 @@ fn times_1e12(value: F64) -> F64 {
 }
 
 // Whether it's above 0, and is the level's `hold_cost` or one of its `costs`.
-spec fn is_given(link: Draft, cost: Cost) -> Bool {
+spec fn is_given(written: Draft, cost: Cost) -> Bool {
   cost.amount > 0.0
-    and link.levels.get(cost.level) is some(level)
+    and written.levels.get(cost.level) is some(level)
     and (level.hold_cost == cost.amount or any amount in level.costs { amount == cost.amount })
 }
 
 // Whether no cost is smaller, and no lighter level has the same one.
-spec fn is_smallest(link: Draft, cost: Cost) -> Bool {
-  is_given(link, cost) and every other: Cost {
-    if is_given(link, other) {
+spec fn is_smallest(written: Draft, cost: Cost) -> Bool {
+  is_given(written, cost) and every other: Cost {
+    if is_given(written, other) {
       cost.amount < other.amount or (cost.amount == other.amount and cost.level <= other.level)
     }
   }
 }
 
 // Whether no cost is larger, and no lighter level has the same one.
-spec fn is_largest(link: Draft, cost: Cost) -> Bool {
-  is_given(link, cost) and every other: Cost {
-    if is_given(link, other) {
+spec fn is_largest(written: Draft, cost: Cost) -> Bool {
+  is_given(written, cost) and every other: Cost {
+    if is_given(written, other) {
       cost.amount > other.amount or (cost.amount == other.amount and cost.level <= other.level)
     }
   }
 }
 
 // Whether the largest cost is over 1e12 times the smallest one above 0.
-pub spec fn is_too_wide(link: Draft) -> Bool {
+pub spec fn is_too_wide(written: Draft) -> Bool {
   any spread: Spread {
-    is_smallest(link, spread.smallest)
-      and is_largest(link, spread.largest)
+    is_smallest(written, spread.smallest)
+      and is_largest(written, spread.largest)
       and spread.largest.amount > times_1e12(spread.smallest.amount)
   }
 }
 
 // Lists the costs that are above 0, with the lightest level's first.
-fn given_costs(link: Draft) -> List<Cost> {
-  claim every cost in result { is_given(link, cost) }
+fn given_costs(written: Draft) -> List<Cost> {
+  claim every cost in result { is_given(written, cost) }
   claim every cost: Cost {
-    if is_given(link, cost) { result.has(cost) }
+    if is_given(written, cost) { result.has(cost) }
   }
 
   claim every j in 0..result.size {
@@ -58,7 +58,7 @@ fn given_costs(link: Draft) -> List<Cost> {
   }
 
   var costs = List<Cost>()
-  for id, level in link.levels {
+  for id, level in written.levels {
     amounts = if level.hold_cost is some(hold) { level.costs + [hold] } else { level.costs }
     for at, amount in amounts {
       invariant every done in amounts[..at] {
@@ -73,13 +73,13 @@ fn given_costs(link: Draft) -> List<Cost> {
 }
 
 // Returns the smallest cost above 0 and the largest, if they're far enough apart to warn of.
-pub fn too_wide(link: Draft) -> Spread? {
-  claim (result is not none) == is_too_wide(link)
+pub fn too_wide(written: Draft) -> Spread? {
+  claim (result is not none) == is_too_wide(written)
   claim if result is some(spread) {
-    is_smallest(link, spread.smallest) and is_largest(link, spread.largest)
+    is_smallest(written, spread.smallest) and is_largest(written, spread.largest)
   }
 
-  costs = given_costs(link)
+  costs = given_costs(written)
   smallest = try costs.min_by(cost => cost.amount)
   largest = try costs.max_by(cost => cost.amount)
   if largest.amount > times_1e12(smallest.amount) { Spread { smallest, largest } } else { none }

@@ -1,12 +1,13 @@
 import random
-import ./draft
-import ./samples { even_link }
+import ./draft { DraftLevel }
+import ./link { LinkOf }
 
 fn is_warned_of(smallest: Amount, largest: Amount) -> Bool {
-  var link = even_link(2, [0.1], 10, hold_cost: 0.0)
-  link.levels[0].costs[1] = smallest
-  link.levels[1].costs[0] = largest
-  too_wide(draft.of(link)) is not none
+  levels: List<DraftLevel> = [
+    DraftLevel { pressure: 0, frequency: 1.0, costs: [0.0, smallest], hold_cost: 0.0 },
+    DraftLevel { pressure: 10, frequency: 1.0, costs: [largest, 0.0], hold_cost: 0.0 },
+  ]
+  too_wide(LinkOf { allowed_jump: 10, bit_error_rates: [0.1], levels }) is not none
 }
 
 fn read(text: Str) -> F64 { text.to_float() else panic("it's a number") }

@@ -1,7 +1,8 @@
 // The report and the C header, for a link that has all its numbers.
 import json
 import server/scenarios { CommandResult, run_command, start_command }
-import ../link { Link }
+import ../link { Level, LinkOf }
+import ../samples { parse_link }
 import ./helpers { fingertip, small, with_tool }
 
 // By hand, the harm is (10.5 / 2 + 14 / 4 + 33.5 / 4) / 32.
@@ -107,8 +108,8 @@ test "columns widen for long codewords, and acceptable plain ones aren't said to
 
 // Every flip is held here, so one can leave the wearer feeling 0 when 100 was sent.
 test "the summary says that its largest jump leaves holds out" with scenarios {
-  free_holds = link.parse(fingertip).levels.map(level => link.Level { ..level, hold_cost: 0.0 })
-  input = json.encode(Link { ..link.parse(fingertip), levels: free_holds })
+  free_holds = parse_link(fingertip).levels.map(level => Level { ..level, hold_cost: 0.0 })
+  input = json.encode(LinkOf { ..parse_link(fingertip), levels: free_holds })
   with_tool(() => {
     expect run_command("--worst 1", input) == CommandResult {
       stdout: """

@@ -3,10 +3,10 @@ import json
 import random
 import server/scenarios { CommandResult, run_command }
 import ../draft
-import ../link { Link }
+import ../link { Link, LinkOf }
 import ../measure
 import ../recording { Recording }
-import ../samples { any_link, any_recording }
+import ../samples { any_link, any_recording, parse_link }
 import ./helpers {
   bare, bare_fingertip, grasp, header_opening, no_samples_warning, run_recorded, with_tool,
 }
@@ -344,7 +344,7 @@ fn recording_text(given: Link, recorded: Recording) -> Text {
 test "any report's numbers, written in, give the link that was measured" (seed: Int)
     with scenarios {
   var rng = random.new(seed)
-  var given = Link { ..any_link(edit rng, 3), allowed_jump: 100 }
+  var given = LinkOf { ..any_link(edit rng, 3), allowed_jump: 100 }
   unit = [0.1, 1.0, 1e15, 1e98, 5e-324, rng.float().ldexp(rng.between(-1070, 320))][rng.below(6)]
   for sent in 0..given.levels.size {
     for felt in 0..given.levels.size { given.levels[sent].costs[felt] *= unit }
@@ -362,7 +362,8 @@ test "any report's numbers, written in, give the link that was measured" (seed: 
       "{levels[id]}, \"frequency\": {cells[1]}, \"hold_cost\": {cells[2]}"
     }))
 
-    expect link.parse(written_in) == measure.fill_in(draft.parse(input), recorded)
+    expect parse_link(written_in)
+      == measure.fill_in(draft.parse(input, has_recording: true), recorded)
     expect run_command(options, written_in).stdout.cut_text("Encode").1
       == report.cut_text("Encode").1
   })

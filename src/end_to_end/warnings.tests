@@ -3,8 +3,8 @@ import printf
 import random
 import server/scenarios { CommandResult, run_command }
 import ../header
-import ../link
 import ../report
+import ../samples { parse_link }
 import ../search { Effort }
 import ./helpers {
   bare, bare_fingertip, cost_warning, header_opening, no_samples_warning, no_tables_error, refused,
@@ -158,7 +158,7 @@ test "any costs get just the cost warning that's due, and the search's tables" (
 
   input =
     `{"allowed_jump": 3, "bit_error_rates": [0.01, 0.2], "levels": [` + levels.join(", ") + "]}"
-  given = link.parse(input)
+  given = parse_link(input)
   found = search.run(given, Effort { rounds: 1, swaps: 10, seed: 1 }) else panic("any jump will do")
   (option, stdout) = if rng.chance(0.5) {
     ("--c-header", header.text(given, found))
