@@ -4,11 +4,12 @@
 // lower the harm. The rounds only propose tables. It's Best that accepts them.
 import parallel
 import random
+import ./annealing { lower_harm, polish, relieve_strain }
 import ./best { Best, Scored, is_no_worse, is_sound }
 import ./decoder { has_best_actions }
 import ./draws { Draws }
-import ./judge { GaveUp, Judge, QuickJudge }
-import ./layout { Layout, Swap }
+import ./judge { Judge, QuickJudge }
+import ./layout { Layout }
 import ./link { Link, Pattern }
 import ./scorer { Scorer }
 import ./starts { Start }
@@ -295,128 +296,4 @@ fn Stage.run_with<J: Judge>(self, take judge: J, swaps: Int, edit draws: Draws) 
     :annealing => lower_harm(edit judge, swaps, edit draws)
     :polishing => polish(edit judge, swaps, edit draws)
   }
-}
-
-// Returns the codewords that it ends with, which may still have strain.
-simd fn relieve_strain(take layout: Layout, swaps: Int, edit draws: Draws) -> List<Pattern> {
-  var schedule = Schedule.new(1.0, 0.1, swaps)
-  for _ in 0..swaps {
-    if layout.strain == 0 { break }
-    swap = pick_swap(layout, edit draws)
-    if F64(layout.strain_after(swap) - layout.strain) <= schedule.next(edit draws).exact() {
-      layout.apply(swap)
-    }
-  }
-
-  layout.codewords
-}
-
-// Returns the least harmful codewords without strain that it passes through.
-simd fn lower_harm<J: Judge>(edit judge: J, swaps: Int, edit draws: Draws) -> List<Pattern> {
-  var best = copy judge.current_layout().codewords, least = judge.current_harm(), is_tied = false
-
-  // The slack is a fraction of the harm, and a swap touches a smaller part of it with more levels.
-  levels = F64(best.size)
-  var schedule = Schedule.new(1.0 / levels, 0.01 / levels, swaps)
-  for _ in 0..swaps {
-    swap = pick_swap(judge.current_layout(), edit draws)
-
-    // Strain uses up slack but isn't ruled out, since a tight jump leaves the layouts without any
-    // on islands that no single swap connects.
-    added = judge.current_layout().strain_after(swap) - judge.current_layout().strain
-    slack = schedule.next(edit draws)
-    if not try_swap(edit judge, swap, slack, F64(added), levels) { continue }
-    if judge.current_layout().strain > 0 { continue }
-
-    harm = judge.current_harm()
-    if (harm - least).abs() < judge.margin() {
-      is_tied = is_tied or best != judge.current_layout().codewords
-      least = min(least, harm)
-    } else if harm < least {
-      best.copy_from(judge.current_layout().codewords)
-      (least, is_tied) = (harm, false)
-    }
-  }
-
-  if is_tied { fail GaveUp.too_close }
-  best
-}
-
-// Most swaps are so bad that a rough upper limit on the slack is enough to refuse them.
-inline fn try_swap<J: Judge>(
-  edit judge: J,
-  swap: Swap,
-  slack: Slack,
-  added_strain: F64,
-  levels: F64,
-) -> Bool {
-  harm = judge.current_harm()
-  most = slack.at_most() + 1e-9 - added_strain * (1.0 / levels)  // with room for rounding
-  if most < 0.0 or judge.rules_out(swap, harm + harm.abs() * most) { return false }
-  left = slack.exact() - added_strain / levels
-  left >= 0.0 and judge.decide(swap, harm + harm.abs() * left)
-}
-
-// Makes only the swaps that help, to find the gains that were too small to show through the slack.
-simd fn polish<J: Judge>(edit judge: J, swaps: Int, edit draws: Draws) -> List<Pattern> {
-  for _ in 0..swaps {
-    swap = pick_swap(judge.current_layout(), edit draws)
-    if judge.current_layout().strain_after(swap) > 0 { continue }
-    harm = judge.current_harm()
-    if not judge.rules_out(swap, harm) { _ = judge.decide(swap, harm) }
-  }
-
-  judge.current_layout().codewords
-}
-
-// Most useful swaps keep a level near its old codeword or near a similar level's, so those are
-// favored. But any swap can be picked.
-inline fn pick_swap(layout: Layout, edit draws: Draws) -> Swap {
-  // The lower bounds are only true of a swap that changes something.
-  claim layout.codewords.get(result.level) is some(own) and result.target != own
-
-  draws.top_up()
-  count = layout.codewords.size
-  level = draws.below(count)
-  lightest = max(level - 2, 0)
-  similar = lightest + draws.below(min(level + 3, count) - lightest)
-
-  // A kind below 3 is a number of bits to flip: in the similar level's codeword if it's below 2,
-  // and otherwise in the level's own. Any pattern at all is taken if that comes to the level's own.
-  kind = draws.below(4)
-  (flips_one, flips_two) = (((kind + 1) & 2) != 0, kind == 2)
-  first = Int(flips_one) << draws.below_if(flips_one, layout.bits)
-  second = Int(flips_two) << draws.below_if(flips_two, layout.bits)
-  near = layout.codewords[level + (similar - level) * Int(kind < 2)] ^ first ^ second
-
-  is_own = near == layout.codewords[level]
-  leap = Int(is_own) * (1 + draws.below_if(is_own, (1 << layout.bits) - 1))
-  proof flipping_changes(near, leap)
-  Swap { level, target: near ^ leap }
-}
-
-proof fn flipping_changes(word: Pattern, mask: Pattern) {
-  claim (word ^ mask == word) == (mask == 0)
-}
-
-// A temperature that falls by the same factor at each step.
-type Schedule { temperature: F64, cooling: F64 }
-
-fn Schedule.new(first: F64, last: F64, steps: Int) -> Schedule {
-  Schedule { temperature: first, cooling: (last / first).pow(1.0 / F64(steps)) }
-}
-
-inline fn Schedule.next(edit self, edit draws: Draws) -> Slack {
-  @temperature *= @cooling
-  Slack { temperature: @temperature, draw: 1.0 - draws.float() }
-}
-
-// How much worse a swap may make things, which lets a search out of a dead end.
-data Slack { temperature: F64, draw: F64 }
-
-fn Slack.exact(self) -> F64 { -@temperature * @draw.ln() }
-
-// A float's bits, read as a number, follow its logarithm in straight lines that lie just below it.
-inline fn Slack.at_most(self) -> F64 {
-  @temperature * (F64((1023 << 52) - Int(@draw.bits())) * (0.69315 / F64(1 << 52)))
 }

@@ -87,12 +87,6 @@ test "it does so where equal rates leave only rounding to choose between layouts
   expect matches_plain(link, 1000, 1, each(0..4))
 }
 
-test "the rough slack is never below the exact one, and never far above it" {
-  draw = each(1.0, 1.0 - F64.epsilon() / 2.0, 0.9, 0.72, 0.51).ldexp(-each(0, 1, 7, 52))
-  slack = Slack { temperature: 1.0, draw }
-  expect slack.exact() <= slack.at_most() <= slack.exact() + 0.06
-}
-
 test "a round matches the plain search on a wide link of any shape" (seed: u32, round: u8) {
   set_time_limit(120s)
   var rng = random.new(seed)
