@@ -1,4 +1,4 @@
-// One round of the search with none of its shortcuts, for search.tests to compare with.
+// One round of the search with none of its shortcuts, for stages.tests to compare with.
 import random
 import ./decoder
 import ./layout { Layout, Swap }
