@@ -1,4 +1,4 @@
-// The best accepted tables so far. Whatever the search proposes has to get in through here.
+// The best accepted tables so far. Whatever the search proposes has to get in through `score`.
 import ./link { Link }
 import ./tables { Tables, expected_harm, is_inversion, keeps_rules }
 
@@ -32,6 +32,16 @@ pub spec fn is_no_worse(link: Link, kept: Scored?, tables: Tables) -> Bool {
   }
 }
 
+// Returns the tables with their harm, or none if they break a rule.
+pub fn score(link: Link, take tables: Tables) -> Scored? {
+  claim (result is not none) == keeps_rules(link, old tables)
+  claim if result is some(scored) { scored.tables == old tables and is_sound(link, scored) }
+
+  if not tables.is_acceptable(link) { return none }
+  harm = tables.harm(link)
+  Scored { tables, harm }
+}
+
 pub type Best { pub readonly kept: Scored? }
   claim if @kept is some(scored) { scored.harm >= 0.0 }
 
@@ -50,8 +60,7 @@ pub fn Best.offer(edit self, link: Link, take tables: Tables) {
   // Acceptable tables are only passed over for ones that cost no more.
   claim is_no_worse(link, @kept, old tables)
 
-  if not tables.is_acceptable(link) { return }
-  harm = tables.harm(link)
-  if @kept is some(before) and not (harm < before.harm) { return }
-  @kept = Scored { tables, harm }
+  offered = score(link, tables) else return
+  if @kept is some(before) and not (offered.harm < before.harm) { return }
+  @kept = offered
 }

@@ -1,8 +1,8 @@
 // Looks for the tables with the least expected harm, by running rounds and choosing among them.
 //
-// The rounds (stages.stet) only propose tables. It's Best that accepts them.
+// The rounds (stages.stet) only propose tables. It's best.stet that accepts them.
 import parallel
-import ./best { Best, Scored, is_no_worse, is_sound }
+import ./best { Best, Scored, is_no_worse, is_sound, score }
 import ./decoder { has_best_actions }
 import ./link { Link }
 import ./stages { begin_round, loses_nothing, propose }
@@ -23,6 +23,29 @@ pub data Effort {
   seed: Int,
 }
 
+// What all of a search's rounds share. They're numbered from 0.
+type Rounds { link: read Link, all_views: Views, swaps: Int, seed: Int }
+
+fn Rounds.new(link: Link, effort: Effort) -> Rounds {
+  Rounds { link, all_views: Views.new(link), swaps: effort.swaps, seed: effort.seed }
+}
+
+fn Rounds.tables(self, round: Int) -> Tables { propose(@link, @all_views, @swaps, @seed, round) }
+
+// Runs `count` rounds side by side, and returns their tables.
+fn Rounds.batch(self, first: Size, count: Size) -> List<Tables> {
+  claim result.size == count
+  claim every tables in result { has_best_actions(@link, tables) }
+  claim every round in first..first + count { identical(result[round - first], @tables(round)) }
+  claim every round in first..first + count {
+    if begin_round(@link, @seed, round) returns (start, _) {
+      loses_nothing(@link, start, result[round - first])
+    }
+  }
+
+  parallel.filled_by(count, at => @tables(first + at))
+}
+
 // Returns none if it found no acceptable tables, which doesn't show that there are none.
 pub fn run(link: Link, effort: Effort) -> Scored? {
   claim if result is some(found) {
@@ -33,7 +56,7 @@ pub fn run(link: Link, effort: Effort) -> Scored? {
   // more.
   claim is_no_worse(link, result, plain_binary(link))
   claim every round in 0..Int(effort.rounds) {
-    is_no_worse(link, result, propose(link, Views.new(link), effort.swaps, effort.seed, round))
+    is_no_worse(link, result, Rounds.new(link, effort).tables(round))
   }
 
   // So it does if a round began with acceptable tables, however far rounding misled its swaps.
@@ -44,11 +67,11 @@ pub fn run(link: Link, effort: Effort) -> Scored? {
   // It returns the plain binary tables or a round's.
   claim if result is some(found) {
     found.tables == plain_binary(link) or any round in 0..Int(effort.rounds) {
-      found.tables == propose(link, Views.new(link), effort.swaps, effort.seed, round)
+      found.tables == Rounds.new(link, effort).tables(round)
     }
   }
 
-  all_views = Views.new(link)
+  rounds = Rounds.new(link, effort)
   var best = Best.new()
   best.offer(link, plain_binary(link))
   var first = 0
@@ -59,9 +82,7 @@ pub fn run(link: Link, effort: Effort) -> Scored? {
     }
 
     invariant is_no_worse(link, best.kept, plain_binary(link))
-    invariant every round in 0..first {
-      is_no_worse(link, best.kept, propose(link, all_views, effort.swaps, effort.seed, round))
-    }
+    invariant every round in 0..first { is_no_worse(link, best.kept, rounds.tables(round)) }
 
     invariant every round in 0..first {
       if begin_round(link, effort.seed, round) returns (start, _) {
@@ -70,30 +91,12 @@ pub fn run(link: Link, effort: Effort) -> Scored? {
     }
 
     invariant if best.kept is some(found) {
-      found.tables == plain_binary(link) or any round in 0..first {
-        found.tables == propose(link, all_views, effort.swaps, effort.seed, round)
-      }
+      found.tables == plain_binary(link)
+        or any round in 0..first { found.tables == rounds.tables(round) }
     }
 
     count = min(rounds_per_batch, effort.rounds - first)
-    proposals = parallel.filled_by(
-      count,
-      at => propose(link, all_views, effort.swaps, effort.seed, first + at),
-    )
-    prove every round in first..first + count {
-      identical(
-        proposals[round - first],
-        propose(link, all_views, effort.swaps, effort.seed, round),
-      )
-    }
-
-    prove every round in first..first + count {
-      if begin_round(link, effort.seed, round) returns (start, _) {
-        loses_nothing(link, start, proposals[round - first])
-      }
-    }
-
-    offer_all(edit best, link, proposals)
+    offer_all(edit best, link, rounds.batch(first, count))
     first += count
   }
 
@@ -123,54 +126,29 @@ pub fn run_until_found(link: Link, effort: Effort, most_rounds: u16) -> Scored? 
   claim if run(link, effort) returns none {
     match result {
       some(found) => any round in Int(effort.rounds)..Int(most_rounds) {
-        found.tables == propose(link, Views.new(link), effort.swaps, effort.seed, round)
-          and every earlier in 0..round {
-            not keeps_rules(
-              link,
-              propose(link, Views.new(link), effort.swaps, effort.seed, earlier),
-            )
-          }
+        found.tables == Rounds.new(link, effort).tables(round) and every earlier in 0..round {
+          not keeps_rules(link, Rounds.new(link, effort).tables(earlier))
+        }
       }
       none => every round in 0..Int(most_rounds) {
-        not keeps_rules(link, propose(link, Views.new(link), effort.swaps, effort.seed, round))
+        not keeps_rules(link, Rounds.new(link, effort).tables(round))
       }
     }
   }
 
   if run(link, effort) is some(found) { return found }
 
-  all_views = Views.new(link)
+  rounds = Rounds.new(link, effort)
   var first = Int(effort.rounds)
   while first < most_rounds {
     invariant effort.rounds <= first
-    invariant every round in 0..first {
-      not keeps_rules(link, propose(link, all_views, effort.swaps, effort.seed, round))
-    }
+    invariant every round in 0..first { not keeps_rules(link, rounds.tables(round)) }
 
     count = min(extra_rounds_per_batch, most_rounds - first)
-    proposals = parallel.filled_by(
-      count,
-      at => propose(link, all_views, effort.swaps, effort.seed, first + at),
-    )
-    prove every round in first..first + count {
-      identical(
-        proposals[round - first],
-        propose(link, all_views, effort.swaps, effort.seed, round),
-      )
-    }
+    for at, proposed in rounds.batch(first, count) {
+      invariant every round in 0..first + at { not keeps_rules(link, rounds.tables(round)) }
 
-    if proposals.find_where(tables => tables.is_acceptable(link)) is some(at) {
-      prove identical(
-        proposals[at],
-        propose(link, all_views, effort.swaps, effort.seed, first + at),
-      )
-      prove every round in 0..first + at {
-        not keeps_rules(link, propose(link, all_views, effort.swaps, effort.seed, round))
-      }
-
-      var best = Best.new()
-      best.offer(link, proposals[at])
-      return best.kept
+      if score(link, proposed) is some(found) { return found }
     }
 
     first += count
