@@ -6,9 +6,18 @@ import ./layout { Layout, Swap }
 import ./link { Pattern }
 import ./picking { pick_swap }
 
+// A temperature is a swap's average slack. A loop starts where it often accepts one more level of
+// strain, and ends where it almost never does.
+const hottest = 1.0
+const coolest_for_strain = 0.1
+const coolest_for_harm = 0.01
+
+// The rough slack is rounded differently from the exact one, and this keeps it the larger.
+const rounding_room = 1e-9
+
 // Returns the codewords that it ends with, which may still have strain.
 pub simd fn relieve_strain(take layout: Layout, swaps: Int, edit draws: Draws) -> List<Pattern> {
-  var schedule = Schedule.new(1.0, 0.1, swaps)
+  var schedule = Schedule.new(hottest, coolest_for_strain, swaps)
   for _ in 0..swaps {
     if layout.strain == 0 { break }
     swap = pick_swap(layout, edit draws)
@@ -26,7 +35,7 @@ pub simd fn lower_harm<J: Judge>(edit judge: J, swaps: Int, edit draws: Draws) -
 
   // The slack is a fraction of the harm, and a swap touches a smaller part of it with more levels.
   levels = F64(best.size)
-  var schedule = Schedule.new(1.0 / levels, 0.01 / levels, swaps)
+  var schedule = Schedule.new(hottest / levels, coolest_for_harm / levels, swaps)
   for _ in 0..swaps {
     swap = pick_swap(judge.current_layout(), edit draws)
 
@@ -60,7 +69,7 @@ inline fn try_swap<J: Judge>(
   levels: F64,
 ) -> Bool {
   harm = judge.current_harm()
-  most = slack.at_most() + 1e-9 - added_strain * (1.0 / levels)  // with room for rounding
+  most = slack.at_most() + rounding_room - added_strain * (1.0 / levels)
   if most < 0.0 or judge.rules_out(swap, harm + harm.abs() * most) { return false }
   left = slack.exact() - added_strain / levels
   left >= 0.0 and judge.decide(swap, harm + harm.abs() * left)

@@ -1,6 +1,11 @@
 // How much worse a swap may make things, which shrinks as an annealing loop goes on.
 import ./draws { Draws }
 
+// This turns a base-2 logarithm into a natural one. Rounding it up keeps an upper limit true.
+const ln_2_rounded_up = 0.69315
+
+const bits_of_one = 1023 << 52  // of the float 1.0, whose logarithm is 0
+
 // A temperature that falls by the same factor at each step.
 pub type Schedule { temperature: F64, cooling: F64 }
 
@@ -18,9 +23,10 @@ pub data Slack { temperature: F64, draw: F64 }
 
 pub fn Slack.exact(self) -> F64 { -@temperature * @draw.ln() }
 
-// A float's bits, read as a number, follow its logarithm in straight lines that lie just below it.
+// An upper limit on `exact` that takes no logarithm. A float's bits, read as a number, follow its
+// base-2 logarithm in straight lines that lie just below it, with a step of 2^52 for each doubling.
 pub inline fn Slack.at_most(self) -> F64 {
-  @temperature * (F64((1023 << 52) - Int(@draw.bits())) * (0.69315 / F64(1 << 52)))
+  @temperature * (F64(bits_of_one - Int(@draw.bits())) * (ln_2_rounded_up / F64(1 << 52)))
 }
 
 test "the rough slack is never below the exact one, and never far above it" {

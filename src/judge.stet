@@ -1,8 +1,18 @@
 // Decides whether to keep each swap that the search tries.
 //
-// The Scorer is the authority. A QuickJudge makes the same decisions in far less time and memory,
-// but rounds differently. So it gives up wherever rounding could tip a decision, and the search
-// then repeats that stage with the Scorer.
+// The Scorer (scorer.stet) is the authority. It keeps the risk of every action at every pattern,
+// which is the harm that taking it there would add. A QuickJudge makes the same decisions in far
+// less time and memory. It keeps a sketch (sketch.stet), which has just one row of eight risks for
+// each pattern: a view (views.stet) of the levels near its best action. Most swaps are bad, so it
+// tries the cheapest ways to refuse one first:
+//
+// 1. The memo (memo.stet) may remember that the layout which the swap leads to is too harmful.
+// 2. A move to a spare pattern has a quick lower bound on the harm that it adds (moves.stet).
+// 3. Any swap has a tighter bound, from the rows near its two codewords (bounds.stet).
+// 4. Only then is the swap made in the sketch, and undone if the harm is over the limit.
+//
+// A sketch rounds differently from the Scorer. So a QuickJudge gives up wherever rounding could tip
+// a decision, or the Scorer would be faster, and stages.stet repeats that stage with the Scorer.
 import ./layout { Layout, Swap }
 import ./memo { Fingerprint, Memo }
 import ./scorer { Scorer }
@@ -37,6 +47,10 @@ pub Scorer is Judge {
 const rows_per_try = 4
 const tries_per_swap = 8  // in a typical round
 
+// A sketch is credited with this many tries at first, so that it isn't given up for the work of
+// building it, or for a few costly swaps early on.
+const head_start = 1000
+
 pub type QuickJudge {
   sketch: Sketch,
   floors: Memo = Memo.new(),
@@ -63,6 +77,7 @@ pub fn QuickJudge.new(views: Views, take layout: Layout) -> QuickJudge {
 
 // The rounding errors in risks go both ways, so they grow as the square root of the number of
 // additions. Those in the total needn't, since equal rates give many patterns the very same risk.
+// The two factors are estimates with room to spare, and judge.tests checks that half would do.
 fn QuickJudge.update_margin(edit self) {
   patterns = 1 << @sketch.layout.bits
   in_risks = 4.0 * @noise * F64(@sketch.swaps + 2 * patterns).sqrt()
@@ -72,7 +87,9 @@ fn QuickJudge.update_margin(edit self) {
 
 fn QuickJudge.apply(edit self, swap: Swap) {
   // If costs don't grow with distance, few patterns settle, and the Scorer is the faster.
-  if @sketch.work > (rows_per_try * (@tries + 1000)) << @sketch.layout.bits { fail GaveUp.unsuited }
+  if @sketch.work > (rows_per_try * (@tries + head_start)) << @sketch.layout.bits {
+    fail GaveUp.unsuited
+  }
 
   @sketch.apply(swap)
   @update_margin()

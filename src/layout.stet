@@ -11,7 +11,7 @@ pub data Window { start: u16, end: u16 }
 data Occupant { level: u8, ceiling: u8 }
 
 // This stands for a spare pattern, since it has no strain beside any level.
-const nobody = Occupant { level: 0, ceiling: 255 }
+const vacancy = Occupant { level: 0, ceiling: 255 }
 
 // The occupants that are one flip from a pattern, with a vector lane for each bit.
 data Neighbors { levels: [u8; 16], ceilings: [u8; 16] }
@@ -71,7 +71,7 @@ pub fn Layout.new(link: Link, take codewords: List<Pattern>) -> Layout {
 
   var reach = List.filled_by(codewords.size, level => reach_of(link, level))
   reach.push(Window { start: 0, end: u16(codewords.size) })
-  alone = Neighbors { levels: [nobody.level; 16], ceilings: [nobody.ceiling; 16] }
+  alone = Neighbors { levels: [vacancy.level; 16], ceilings: [vacancy.ceiling; 16] }
   neighbors = List.filled(link.pattern_count(), alone)
   var layout = Layout { bits: link.bits(), codewords, senders, neighbors, reach, strain: 0 }
   for level, word in codewords {

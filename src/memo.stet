@@ -3,6 +3,7 @@
 import ./layout { Layout, Swap }
 import ./link { Pattern, max_bits }
 
+// The entries take 32 KB, so that they can stay in a processor's cache.
 const slot_bits = 11
 
 // A 64-bit hash of how a layout differs from the one that the search began with.
@@ -38,7 +39,8 @@ pub inline fn change(before: Layout, swap: Swap) -> Fingerprint {
     ^ mark(other, swap.target)
 }
 
-// Hashes a pattern and its sender, with SplitMix64's multipliers.
+// Hashes a pattern and its sender, with SplitMix64's multipliers. Adding 1 keeps level 0 at
+// pattern 0 from hashing to 0.
 inline fn mark(sender: Int, word: Pattern) -> Fingerprint {
   mixed = u64((sender << max_bits | word) + 1) *% 0xbf58_476d_1ce4_e5b9
   (mixed ^ (mixed >> 29)) *% 0x94d0_49bb_1331_11eb

@@ -22,7 +22,7 @@ data Saving {
 pub simd fn Sketch.least_rise_of_move(edit self, swap: Swap, enough: F64) -> F64 {
   source = @layout.codewords[swap.level]
   weights = @views.weights_of(swap.level)
-  heaviest = @views.spread(swap.level, @views.nobody())
+  heaviest = @views.spread(swap.level, @views.no_sender())
   groups = @views.any_damage[..]
 
   var saving = @savings[swap.level]

@@ -3,6 +3,9 @@ import ./draws { Draws }
 import ./layout { Layout, Swap }
 import ./link { Pattern }
 
+// Two levels are similar if their numbers differ by no more than this.
+const similar_within = 2
+
 // Most useful swaps keep a level near its old codeword or near a similar level's, so those are
 // favored. But any swap can be picked.
 pub inline fn pick_swap(layout: Layout, edit draws: Draws) -> Swap {
@@ -12,8 +15,8 @@ pub inline fn pick_swap(layout: Layout, edit draws: Draws) -> Swap {
   draws.top_up()
   count = layout.codewords.size
   level = draws.below(count)
-  lightest = max(level - 2, 0)
-  similar = lightest + draws.below(min(level + 3, count) - lightest)
+  lightest = max(level - similar_within, 0)
+  similar = lightest + draws.below(min(level + similar_within + 1, count) - lightest)
 
   // A kind below 3 is a number of bits to flip: in the similar level's codeword if it's below 2,
   // and otherwise in the level's own. Any pattern at all is taken if that comes to the level's own.

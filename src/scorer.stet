@@ -39,6 +39,9 @@ data Choice {
   window: Window,
 }
 
+// A lead is wearing thin once fewer than this many swaps like the last could use it up.
+const thin_lead = 8.0
+
 // A swap's two patterns, and the range of its factors for the actions.
 data Change { source: Pattern, target: Pattern, least_shift: F64, most_shift: F64 }
 
@@ -157,7 +160,7 @@ simd fn Scorer.update_risks(edit self, change: Change) {
 
     // A lead that's wearing thin is measured again early, or every try would have to scan the row.
     threat = change.threat(scale, scale * @shift[choice.action])
-    if 8.0 * threat > choice.lead or change.is_beside(pattern) {
+    if thin_lead * threat > choice.lead or change.is_beside(pattern) {
       choice = choose(@layout, pattern, row)
     } else {
       choice.risk = row[choice.action]

@@ -1,6 +1,7 @@
 // Looks for the tables with the least expected harm, by running rounds and choosing among them.
 //
-// The rounds (stages.stet) only propose tables. It's best.stet that accepts them.
+// The rounds (stages.stet) only propose tables. It's best.stet that accepts them. The top
+// of judge.stet says how a round's swaps are made fast.
 import parallel
 import ./best { Best, Scored, is_no_worse, is_sound, score }
 import ./decoder { has_best_actions }

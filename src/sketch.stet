@@ -11,9 +11,11 @@ import math
 import ./arrivals { Arrivals }
 import ./damage
 import ./layout { Layout, Swap }
-import ./link { Pattern, max_bits, max_levels }
+import ./link { Pattern, max_bits }
 import ./rows { Row, greater, lesser }
-import ./views { Lanes, Views, firmer_lane, hold_lane, lighter_lane, outer_lanes, span, stride }
+import ./views {
+  Lanes, Views, firmer_lane, hold_lane, lighter_lane, outer_lanes, span, stride, view_slots,
+}
 
 // Patterns are rescored eight at a time.
 pub const min_bits = 3
@@ -32,7 +34,7 @@ pub type Sketch {
   savings: List<Saving>,  // for each level
 
   // These are only used while a swap is being made.
-  shifts: List<Row> = List.filled(max_levels, rows.zeros),  // a swap's factors, for each view
+  shifts: List<Row> = List.filled(view_slots, rows.zeros),  // a swap's factors, for each view
   unsettled: [u8; 1 << (max_bits - 3)] = [0; 1 << (max_bits - 3)],  // a bit for each pattern
 } where spots.size == rows.size, vetoes.size == rows.size, least.size == rows.size
 
@@ -53,6 +55,7 @@ inline fn barred_by(vetoes: Vetoes) -> Lanes {
   Lanes(((vetoes & top_bits) *% 0x0002_0408_1020_4081) >> 56)
 }
 
+// For each set of lanes, a 1 in the byte of each.
 const one_veto_each: [Vetoes; 256] = veto_table()
 
 fn veto_table() -> [Vetoes; 256] {
@@ -98,7 +101,7 @@ pub simd fn Sketch.apply(edit self, swap: Swap) {
   other = @layout.sender(swap.target)
   @layout.apply(swap)
   @arrivals.set_codeword(swap.level, swap.target)
-  if other != @views.nobody() { @arrivals.set_codeword(other, source) }
+  if other != @views.no_sender() { @arrivals.set_codeword(other, source) }
   @replace_owner(source, swap.level, other)
   @replace_owner(swap.target, other, swap.level)
 
@@ -130,7 +133,7 @@ pub simd fn Sketch.apply(edit self, swap: Swap) {
 }
 
 inline fn Sketch.bias(self, owner: Int, view: Int) -> Vetoes {
-  if owner == @views.nobody() { spare_bias } else { owner_bias(views.lane_of(view, owner)) }
+  if owner == @views.no_sender() { spare_bias } else { owner_bias(views.lane_of(view, owner)) }
 }
 
 // Returns a pattern's vetoes once one of its neighbors has a new owner.
@@ -168,7 +171,7 @@ simd fn shift_rows(
   target: Pattern,
 ) -> F64 {
   require risks.size == 8 * chances.size, least.size == risks.size, spots.size == risks.size
-  require unsettled.size >= chances.size, shifts.size == max_levels
+  require unsettled.size >= chances.size, shifts.size == view_slots
 
   var harm = rows.zeros
   for block in 0..chances.size {

@@ -12,6 +12,9 @@ import ./starts { Start }
 import ./tables { Tables, expected_harm, keeps_rules }
 import ./views { Views }
 
+// Polishing starts from codewords that are nearly settled, so it gets only a fraction of the swaps.
+const polishing_divisor = 8
+
 // A round has its own random numbers, so its result doesn't depend on the number of rounds or
 // cores.
 pub fn begin_round(link: Link, seed: Int, round: Int) -> (Tables, random.Rng) {
@@ -41,7 +44,7 @@ pub fn propose(link: Link, all_views: Views, swaps: Int, seed: Int, round: Int) 
 
   if not relieved.is_acceptable(link) { return relieved }
   rough = Stage.annealing.improve(link, all_views, relieved, swaps, edit draws)
-  Stage.polishing.improve(link, all_views, rough, swaps / 8, edit draws)
+  Stage.polishing.improve(link, all_views, rough, swaps / polishing_divisor, edit draws)
 }
 
 type Stage = annealing | polishing

@@ -22,6 +22,10 @@ pub type Lanes = u8
 
 pub const outer_lanes: Lanes = 1 << lighter_lane | 1 << firmer_lane
 
+// A pattern's view is kept in a byte. A list of views that has a slot for every value of one can be
+// indexed without a guard, though the later slots are never used.
+pub const view_slots = 1 << 8
+
 // Nearly all swaps of two codewords are between levels that are fewer than this many apart.
 const nearby = 8
 
@@ -59,7 +63,7 @@ pub fn Views.new(link: Link) -> Views {
   }
 
   // `risks` reads the levels in eights, and `weights_of` reads on past the last view.
-  weights.grow_to(shares.size.round_up(8) * count + 256, rows.zeros)
+  weights.grow_to(shares.size.round_up(8) * count + view_slots, rows.zeros)
   too_far.grow_by(count, 0)
 
   var chances = link.damage_chances()
@@ -145,14 +149,17 @@ pub fn lane_of(view: Int, level: Int) -> Int {
   if lane < 0 { lighter_lane } else if lane >= span { firmer_lane } else { lane }
 }
 
+// Returns the view whose middle lane is this level or the next, as near as the ends allow.
 pub fn Views.centered_on(self, level: Int) -> Int { ((level - 1) / stride).clamp(0, @count - 1) }
 
-// Stands for the sender at a spare pattern, which has no weight and no allowed jump.
-pub fn Views.nobody(self) -> Int { @shares.size }
+// The number that `Layout.sender` gives for a spare pattern. It has no weight and no allowed jump.
+pub fn Views.no_sender(self) -> Int { @shares.size }
 
 // Returns, for each view, the sender's share of the samples times each lane's cost. The slice runs
-// on past the last view, so that indexing it by a byte needs no guard.
-pub inline fn Views.weights_of(self, sender: Int) -> [Row] { @weights[sender * @count..][..256] }
+// on past the last view, to fill its slots.
+pub inline fn Views.weights_of(self, sender: Int) -> [Row] {
+  @weights[sender * @count..][..view_slots]
+}
 
 // Returns the lanes that have no level within the sender's allowed jump.
 pub inline fn Views.too_far_for(self, sender: Int, view: Int) -> Lanes {
@@ -161,7 +168,7 @@ pub inline fn Views.too_far_for(self, sender: Int, view: Int) -> Lanes {
 
 // Returns at least the range, over all actions, of the difference between two senders' weights.
 pub inline fn Views.spread(self, level: Int, other: Int) -> F64 {
-  if other == @nobody() { return @heaviest[level] }
+  if other == @no_sender() { return @heaviest[level] }
   gap = (level - other).abs()
   if gap < nearby { @spreads[min(level, other)][gap] } else { @heaviest[level] + @heaviest[other] }
 }
