@@ -52,7 +52,7 @@ test "no other acceptable action for any pattern does less harm" (seed: u32) {
   }
 }
 
-// The decoder as it was before it was tuned, which adds up the harm of every level.
+// The decoder with none of its shortcuts, which adds up the harm of every level.
 fn plain_complete(link: Link, codewords: [Pattern]) -> Tables {
   require codewords.size == link.levels.size
 

@@ -100,7 +100,7 @@ test "on a wide link, it refuses no swap under the limit and makes none over it"
   }
 }
 
-// A margin that took all rounding errors to go both ways was too small for these.
+// A margin that took all rounding errors to go both ways would be too small for these.
 test "the margin covers thousands of equal risks that all round the same way" {
   var rng = random.new(each(0..8))
   link = shaped_link(each(12, 13, 16), 12, 0, :equal, :slight)

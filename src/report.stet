@@ -36,14 +36,14 @@ pub fn text(link: Link, found: Scored, worst_count: Size, recorded: Recording? =
 
 fn summary(link: Link, found: Scored) -> Text {
   untuned = search.plain_binary(link)
-  warning = if untuned.is_acceptable(link) { "" } else { ", which jump too far" }
+  caveat = if untuned.is_acceptable(link) { "" } else { ", which jump too far" }
   all_flips = flips.list(link, found.tables)
   largest = all_flips.map(flip => flip.jump).max() else panic("every codeword has a bit to flip")
   corrected = all_flips.count(flip => flip.is_corrected())
   held = all_flips.count(flip => flip.action is :hold)
 
   "Expected harm per sample: {number(found.harm)}\n"
-    + "With plain binary codewords{warning}: {number(untuned.harm(link))}\n"
+    + "With plain binary codewords{caveat}: {number(untuned.harm(link))}\n"
     + "Largest jump from a single flip, holds left out: {largest} of the {link.allowed_jump} allowed\n"
     + "Single flips: {corrected} corrected, {held} held, "
     + "{all_flips.size - corrected - held} felt as another level\n"

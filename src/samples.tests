@@ -1,5 +1,6 @@
-// Links for the other tests to use.
+// Links, layouts and swaps for the other tests to use.
 import random
+import ./decoder
 import ./draft
 import ./layout { Layout, Swap }
 import ./link { Amount, Level, Link, LinkOf, Pattern, Rate }
@@ -148,6 +149,11 @@ pub fn any_start(edit rng: random.Rng, link: Link) -> Layout {
   Layout.new(link, start.codewords(link, edit rng))
 }
 
+// Any level and any target, even its own codeword.
+pub fn any_swap(edit rng: random.Rng, link: Link) -> Swap {
+  Swap { level: rng.below(link.levels.size), target: rng.below(link.pattern_count()) }
+}
+
 // A swap that changes something, and lands within three flips of a similar level. On a wide link, a
 // target that's picked evenly is nearly always spare and far away.
 pub fn near_swap(edit rng: random.Rng, layout: Layout) -> Swap {
@@ -157,6 +163,11 @@ pub fn near_swap(edit rng: random.Rng, layout: Layout) -> Swap {
   for _ in 0..rng.below(4) { target ^= 1 << rng.below(layout.bits) }
   if target == layout.codewords[level] { target ^= rng.between(1, (1 << layout.bits) - 1) }
   Swap { level, target }
+}
+
+// A layout's harm, scored from its whole decode table.
+pub fn fresh_harm(link: Link, layout: Layout) -> F64 {
+  decoder.complete(link, layout.codewords).harm(link)
 }
 
 // How far rounding may move a harm: a tiny part of what it would be if all damage did its worst.

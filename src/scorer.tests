@@ -1,15 +1,7 @@
 import random
-import ./decoder
 import ./samples {
-  any_codewords, any_link, any_start, even_link, near_swap, rounding_room, wide_link,
-}
-
-fn fresh_harm(link: Link, layout: Layout) -> F64 {
-  decoder.complete(link, layout.codewords).harm(link)
-}
-
-fn any_swap(edit rng: random.Rng, link: Link) -> Swap {
-  Swap { level: rng.below(link.levels.size), target: rng.below(link.pattern_count()) }
+  any_codewords, any_link, any_start, any_swap, even_link, fresh_harm, near_swap, rounding_room,
+  wide_link,
 }
 
 test "a swap is kept or refused just as scoring it afresh would decide" (seed: u32) {

@@ -1,14 +1,7 @@
 import random
-import ./decoder
 import ./link { Link }
-import ./samples { any_codewords, any_start, either_link, near_swap, rounding_room, wide_link }
-
-fn fresh_harm(link: Link, layout: Layout) -> F64 {
-  decoder.complete(link, layout.codewords).harm(link)
-}
-
-fn any_swap(edit rng: random.Rng, link: Link) -> Swap {
-  Swap { level: rng.below(link.levels.size), target: rng.below(link.pattern_count()) }
+import ./samples {
+  any_codewords, any_start, any_swap, either_link, fresh_harm, near_swap, rounding_room, wide_link,
 }
 
 test "after any swaps, the harm is that of scoring afresh" (seed: u32) {
