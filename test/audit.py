@@ -2,13 +2,12 @@
 # Reads the built program's reports as a user would, and checks every number in them against the
 # link, with arithmetic that shares nothing with the program's.
 import collections
-import json
 import math
 import operator
-import os
 import random
 import re
-import subprocess
+
+import program
 
 
 def make_link(rng, bits, count):
@@ -43,8 +42,7 @@ def make_odd_link(rng, bits, count):
 
 
 def run(link, *options):
-    command = [os.environ["PROGRAM"], "--rounds", "4", "--swaps", "2000", *options]
-    return subprocess.run(command, input=json.dumps(link), capture_output=True, text=True)
+    return program.run(link, "--rounds", "4", "--swaps", "2000", *options, exit_codes=(0, 1))
 
 
 # A link with a choice of codewords. A hold is None.
@@ -94,15 +92,10 @@ def is_printed_as(text, number):
     return math.isclose(float(text), number, rel_tol=1e-5)  # Six digits are printed.
 
 
-def read_report(report):
-    summary, *tables = [part.splitlines() for part in report.split("\n\n")]
-    return summary, *[[row.split() for row in rows[2:]] for rows in tables]
-
-
-def audit_tables(link, encode_rows, decode_rows):
+def audit_tables(link, report):
     bits = len(link["bit_error_rates"])
-    encode = [int(row[2], 2) for row in encode_rows]
-    decode = [None if row[1] == "hold" else int(row[1]) for row in decode_rows]
+    encode, encode_rows = report.encode, report.rows["Encode"]
+    decode, decode_rows = report.decode, report.rows["Decode"]
     assert encode_rows == [
         [str(sent), str(level["pressure"]), f"{encode[sent]:0{bits}b}"]
         for sent, level in enumerate(link["levels"])
@@ -117,7 +110,7 @@ def audit_tables(link, encode_rows, decode_rows):
         least = code.least_risk(received, code.allowed(received))
         assert math.isclose(code.least_risk(received, [decode[received]]), least, rel_tol=1e-12)
 
-    return code, decode
+    return code
 
 
 def audit_harms(link, code, decode, lines):
@@ -172,18 +165,12 @@ def audit_flips(code, decode, lines, flip_rows, worst):
 
 
 def audit_header(link, header, encode, decode):
-    defines = dict(re.findall(r"#define (\w+) (\d+)", header))
-    assert int(defines["GENTLE_BITS"]) == len(link["bit_error_rates"])
-    hold = int(defines["GENTLE_HOLD"])
+    assert header.defines["GENTLE_BITS"] == len(link["bit_error_rates"])
+    hold = header.defines["GENTLE_HOLD"]
     assert hold == len(encode)
 
-    arrays = {}
-    found = re.findall(r"uint(\d+)_t (\w+)\[(\d+)\] = \{(.*?),\s*\}", header, re.DOTALL)
-    for width, name, size, text in found:
-        arrays[name] = json.loads(f"[{text}]")
-        assert len(arrays[name]) == int(size) and max(arrays[name]) < 2 ** int(width)
     actions = [hold if felt is None else felt for felt in decode]
-    assert arrays == {"gentle_encode": encode, "gentle_decode": actions}
+    assert header.arrays == {"gentle_encode": encode, "gentle_decode": actions}
 
 
 def audit(link, worst, *options):
@@ -193,12 +180,14 @@ def audit(link, worst, *options):
         assert 2 * len(link["levels"]) > 2 ** len(link["bit_error_rates"]), result.stderr
         return False
 
-    assert result.returncode == 0, result.stderr
-    summary, encode_rows, decode_rows, flip_rows = read_report(result.stdout)
-    code, decode = audit_tables(link, encode_rows, decode_rows)
-    audit_harms(link, code, decode, summary[:2])
-    audit_flips(code, decode, summary[2:], flip_rows, worst)
-    audit_header(link, run(link, "--c-header", *options).stdout, code.encode, decode)
+    report = program.Report(result.stdout)
+    assert report.titles == ["Encode", "Decode", "Worst single flips"]
+    code = audit_tables(link, report)
+    audit_harms(link, code, report.decode, report.summary[:2])
+    audit_flips(code, report.decode, report.summary[2:], report.rows["Worst single flips"], worst)
+
+    header = program.Header(run(link, "--c-header", *options).stdout)
+    audit_header(link, header, report.encode, report.decode)
     return True
 
 
@@ -208,9 +197,9 @@ def audit_dead_line(link, pattern):
     if not audit(link, 9999, "--dead-line", pattern):
         return False
 
-    summary, encode_rows, decode_rows, _ = read_report(pinned.stdout)
-    assert encode_rows[0][2] == pattern and [pattern, "0"] in decode_rows
-    assert summary == read_report(usual.stdout)[0]
+    report = program.Report(pinned.stdout)
+    assert report.rows["Encode"][0][2] == pattern and [pattern, "0"] in report.rows["Decode"]
+    assert report.summary == program.Report(usual.stdout).summary
     return True
 
 
@@ -219,18 +208,26 @@ def any_size(rng):
     return bits, rng.randint(1, min(2**bits, 40))
 
 
+def check_links(rng):
+    assert sum(audit(make_link(rng, *any_size(rng)), 9999) for _ in range(150)) >= 100
+    assert audit(make_link(rng, 12, 256), 9999)
+    audited = sum(audit(make_odd_link(rng, *any_size(rng)), rng.randint(0, 30)) for _ in range(100))
+    assert audited >= 60, audited
+
+    # Each kind of flip, and each wording of the plain binary line, came up often.
+    assert len(seen) == 5 and min(seen.values()) >= 20, seen
+
+
+def check_dead_lines(rng):
+    audited = 0
+    for make in [make_link, make_odd_link] * 40:
+        bits, count = any_size(rng)
+        audited += audit_dead_line(make(rng, bits, count), f"{rng.getrandbits(bits):0{bits}b}")
+    assert audited >= 50, audited
+    assert audit_dead_line(make_link(rng, 12, 256), "111111111111")
+
+
 seen = collections.Counter()
 rng = random.Random(1)
-assert sum(audit(make_link(rng, *any_size(rng)), 9999) for _ in range(150)) >= 100
-assert audit(make_link(rng, 12, 256), 9999)
-assert sum(audit(make_odd_link(rng, *any_size(rng)), rng.randint(0, 30)) for _ in range(100)) >= 60
-
-# Each kind of flip, and each wording of the plain binary line, came up often.
-assert len(seen) == 5 and min(seen.values()) >= 20, seen
-
-audited = 0
-for make in [make_link, make_odd_link] * 40:
-    bits, count = any_size(rng)
-    audited += audit_dead_line(make(rng, bits, count), f"{rng.getrandbits(bits):0{bits}b}")
-assert audited >= 50, audited
-assert audit_dead_line(make_link(rng, 12, 256), "111111111111")
+check_links(rng)
+check_dead_lines(rng)

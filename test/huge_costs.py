@@ -6,8 +6,9 @@ import os
 import select
 import subprocess
 
-COMMAND = [os.environ["PROGRAM"], "--c-header"]
-WARNING = (
+import program
+
+COST_WARNING = (
     "gentle: warning: the largest cost (1e+18, in level 0) is over 1e12 times the smallest "
     "(1, in level 0), so the search may miss better tables. For a sensation that's never wanted, "
     "give about a million times the usual cost\n"
@@ -25,47 +26,53 @@ def make_link(never_cost, count=16, rates=(0, 0, 0, 0.01, 0.02, 0.03, 0.01)):
         }
         for sent in range(count)
     ]
-    return json.dumps({"allowed_jump": 30, "bit_error_rates": rates, "levels": levels})
+    return {"allowed_jump": 30, "bit_error_rates": rates, "levels": levels}
 
 
 # Returns standard output and standard error, of a run that succeeds.
-def run(link, *options, stderr=subprocess.PIPE, **settings):
-    result = subprocess.run(
-        [*COMMAND, *options], input=link, text=True, stdout=subprocess.PIPE, stderr=stderr, **settings
-    )
-    assert result.returncode == 0, result
+def run(link, *options, **settings):
+    result = program.run(link, "--c-header", *options, **settings)
     return result.stdout, result.stderr
 
 
-# The digests are of the headers that the program printed when it had no warning.
-for never_cost, digest, warning in [
-    (1e18, "1be9e81d448d009b", WARNING),
-    (1e6, "3a019148354f76c3", ""),
-]:
-    header, errors = run(make_link(never_cost))
-    assert hashlib.sha256(header.encode()).hexdigest().startswith(digest), header
-    assert errors == warning, errors
+# The digests pin the whole of standard output, so that a warning can't add to it or change it.
+def check_headers():
+    for never_cost, digest, warning in [
+        (1e18, "1be9e81d448d009b", COST_WARNING),
+        (1e6, "3a019148354f76c3", ""),
+    ]:
+        header, errors = run(make_link(never_cost))
+        assert hashlib.sha256(header.encode()).hexdigest().startswith(digest), header
+        assert errors == warning, errors
+
 
 # A warning that can't be written changes nothing: standard error is a pipe with no reader, is
 # closed, or is a full disk.
-link, quick = make_link(1e18), ["--swaps", "100"]
-header, _ = run(link, *quick)
-reader, writer = os.pipe()
-os.close(reader)
-assert run(link, *quick, stderr=writer)[0] == header
-assert run(link, *quick, preexec_fn=lambda: os.close(2)) == (header, "")
-if os.access("/dev/full", os.W_OK):
-    with open("/dev/full", "w") as full:
-        assert run(link, *quick, stderr=full)[0] == header
+def check_unheard_warning():
+    link, quick = make_link(1e18), ["--swaps", "100"]
+    header, _ = run(link, *quick)
+    with program.pipe_with_no_reader() as pipe:
+        assert run(link, *quick, stderr=pipe)[0] == header
+    assert run(link, *quick, preexec_fn=lambda: os.close(2)) == (header, "")
+    if os.access("/dev/full", os.W_OK):
+        with open("/dev/full", "w") as full:
+            assert run(link, *quick, stderr=full)[0] == header
+
 
 # On the largest link, the warning arrives in time to stop a search that would take days.
-with open("largest.json", "w") as file:
-    file.write(make_link(1e18, 256, [0.01] * 12))
-endless = [*COMMAND, "largest.json", "--rounds", "65535", "--swaps", "1000000000"]
-with subprocess.Popen(endless, stderr=subprocess.PIPE, text=True) as search:
-    try:
-        assert select.select([search.stderr], [], [], 60)[0], "no warning within a minute"
-        assert search.stderr.readline() == WARNING
-        assert search.poll() is None
-    finally:
-        search.kill()
+def check_early_warning():
+    with open("largest.json", "w") as file:
+        json.dump(make_link(1e18, 256, [0.01] * 12), file)
+    endless = ["largest.json", "--c-header", "--rounds", "65535", "--swaps", "1000000000"]
+    with subprocess.Popen(program.command(*endless), stderr=subprocess.PIPE, text=True) as search:
+        try:
+            assert select.select([search.stderr], [], [], 60)[0], "no warning within a minute"
+            assert search.stderr.readline() == COST_WARNING
+            assert search.poll() is None
+        finally:
+            search.kill()
+
+
+check_headers()
+check_unheard_warning()
+check_early_warning()

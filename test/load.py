@@ -1,6 +1,6 @@
 #!/usr/bin/env python3
-# Times $PROGRAM on a team's thorough searches, and checks that the tables are still those that
-# the program found before it was tuned.
+# Times $PROGRAM on a team's thorough searches, and checks that the tables are those that the full
+# scorer finds by itself.
 import hashlib
 import time
 

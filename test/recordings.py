@@ -2,27 +2,24 @@
 # Checks what the built program reports of recordings, against the tables that it prints, with
 # arithmetic that shares nothing with the program's.
 import collections
-import json
 import math
-import os
 import random
 import re
-import subprocess
 import time
 from fractions import Fraction
 
-
-def run(link, *options):
-    command = [os.environ["PROGRAM"], "--rounds", "4", "--swaps", "500", *options]
-    result = subprocess.run(command, input=json.dumps(link), capture_output=True, text=True)
-    assert result.returncode in [0, 1], result.stderr
-    return result
+import program
 
 
-def run_recorded(link, text, *options):
+def run(link, *options, **settings):
+    quick = ["--rounds", "4", "--swaps", "500"]
+    return program.run(link, *quick, *options, exit_codes=(0, 1), **settings)
+
+
+def run_recorded(link, text, *options, **settings):
     with open("recording.txt", "w", newline="") as file:
         file.write(text)
-    return run(link, "--recording", "recording.txt", *options)
+    return run(link, "--recording", "recording.txt", *options, **settings)
 
 
 # A sample is its line's number, its level and the level before it, which is None in a new take.
@@ -57,13 +54,11 @@ def exact_text(number):
     return next(text for text in texts if float(text) == number)
 
 
-class Report:
+# A report that can work out its own replayed figures, from its tables.
+class ReplayedReport(program.Report):
     def __init__(self, link, text):
+        super().__init__(text)
         self.link = link
-        self.summary, *tables = [part.splitlines() for part in text.split("\n\n")]
-        self.rows = {table[0]: [row.split() for row in table[2:]] for table in tables}
-        self.encode = [int(row[2], 2) for row in self.rows["Encode"]]
-        self.decode = [None if row[1] == "hold" else int(row[1]) for row in self.rows["Decode"]]
 
     def distance(self, sent, felt):
         return abs(self.link["levels"][sent]["pressure"] - self.link["levels"][felt]["pressure"])
@@ -133,7 +128,7 @@ def make_recording(rng, link):
     return "\n".join(padded) + rng.choice(["", "\n", "\n\n"])
 
 
-def expected_warning(link, counts):
+def no_samples_warning(link, counts):
     if "frequency" in link["levels"][0] or all(counts):
         return ""
     return (
@@ -148,12 +143,12 @@ def audit(link, text, *options):
     written_in, counts = write_in(link, samples)
     result, usual = run_recorded(link, text, *options), run(written_in, *options)
     assert result.returncode == usual.returncode
-    assert result.stderr == expected_warning(link, counts) + usual.stderr
+    assert result.stderr == no_samples_warning(link, counts) + usual.stderr
     assert re.sub(r"Replayed.*?\n(?=\nEncode)", "", result.stdout, flags=re.DOTALL) == usual.stdout
     if result.returncode == 1:
         return False
 
-    report = Report(link, result.stdout)
+    report = ReplayedReport(link, result.stdout)
     assert report.rows["Recording"] == [
         [str(sent), str(counts[sent]), exact_text(level["hold_cost"])]
         for sent, level in enumerate(written_in["levels"])
@@ -169,7 +164,7 @@ def audit_hour(rng, rates):
     link = {**make_link(rng, 12, 256), "bit_error_rates": rates}
     second = "".join(f"{500 - 520 * math.cos(math.tau * at / 1000)}\n" for at in range(1000))
     start = time.monotonic()
-    report = Report(link, run_recorded(link, second * 3600).stdout)
+    report = ReplayedReport(link, run_recorded(link, second * 3600).stdout)
     print(f"an hour, with a first rate of {rates[0]}: {time.monotonic() - start:.2f} s", flush=True)
 
     samples = read_samples(link, second * 2)
@@ -179,32 +174,47 @@ def audit_hour(rng, rates):
     report.check_furthest(samples)
 
 
+def any_link(rng):
+    bits = rng.randint(1, 7)
+    return make_link(rng, bits, rng.randint(1, min(2**bits, 24)))
+
+
+def check_recordings(rng):
+    audited = 0
+    for _ in range(150):
+        link = any_link(rng)
+        audited += audit(link, make_recording(rng, link))
+    assert audited >= 100, audited
+
+
+def check_hours(rng):
+    audit_hour(rng, [0.002 * bit for bit in range(1, 13)])
+    audit_hour(rng, [1e-40] * 12)
+
+
+def check_dead_lines(rng):
+    audited = 0
+    for _ in range(40):
+        link = any_link(rng)
+        bits = len(link["bit_error_rates"])
+        pattern = f"{rng.getrandbits(bits):0{bits}b}"
+        audited += audit(link, make_recording(rng, link), "--dead-line", pattern)
+    assert audited >= 25, audited
+
+
+# A warning that can't be written changes nothing.
+def check_unheard_warning():
+    levels = [{"pressure": 0, "costs": [0, 1]}, {"pressure": 9, "costs": [1, 0]}]
+    link = {"allowed_jump": 9, "bit_error_rates": [0.1, 0.1], "levels": levels}
+    warned = run_recorded(link, "0\n")
+    assert warned.stderr == no_samples_warning(link, [1, 0])
+    with program.pipe_with_no_reader() as pipe:
+        unheard = run_recorded(link, "0\n", stderr=pipe)
+    assert (unheard.returncode, unheard.stdout) == (0, warned.stdout)
+
+
 rng = random.Random(1)
-audited = 0
-for _ in range(150):
-    bits = rng.randint(1, 7)
-    link = make_link(rng, bits, rng.randint(1, min(2**bits, 24)))
-    audited += audit(link, make_recording(rng, link))
-assert audited >= 100, audited
-
-audit_hour(rng, [0.002 * bit for bit in range(1, 13)])
-audit_hour(rng, [1e-40] * 12)
-
-audited = 0
-for _ in range(40):
-    bits = rng.randint(1, 7)
-    link = make_link(rng, bits, rng.randint(1, min(2**bits, 24)))
-    pattern = f"{rng.getrandbits(bits):0{bits}b}"
-    audited += audit(link, make_recording(rng, link), "--dead-line", pattern)
-assert audited >= 25, audited
-
-# A warning that can't be written changes nothing: here standard error is a pipe with no reader.
-link = {"allowed_jump": 9, "bit_error_rates": [0.1, 0.1], "levels": [
-    {"pressure": 0, "costs": [0, 1]}, {"pressure": 9, "costs": [1, 0]}
-]}
-warned = run_recorded(link, "0\n")
-assert warned.stderr == expected_warning(link, [1, 0])
-reader, writer = os.pipe()
-os.close(reader)
-unheard = subprocess.check_output(warned.args, input=json.dumps(link), stderr=writer, text=True)
-assert unheard == warned.stdout
+check_recordings(rng)
+check_hours(rng)
+check_dead_lines(rng)
+check_unheard_warning()

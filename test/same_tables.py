@@ -1,5 +1,5 @@
 #!/usr/bin/env python3
-# Checks that links which are unlike those in load.py still get the tables that the full scorer
+# Checks that links which are unlike those in load.py also get the tables that the full scorer
 # finds by itself. Ties and odd costs make the quick judge give up on some of them.
 import hashlib
 import itertools
