@@ -116,7 +116,10 @@ fn main() -> u8 {
   }
 
   options = cli.read<Options>("gentle", reject_repeats: true) catch e { return cli.report(e) }
-  input = inputs.read(options.file, options.recording) catch e { return report_error(2, "{e}") }
+  input = inputs.read(options.file?.path(), options.recording?.path()) catch e {
+    return report_error(2, "{e}")
+  }
+
   given = input.link
   var dead: Pattern? = none
   if options.dead_line is some(text) {
