@@ -40,6 +40,54 @@ test "a small link's whole report" with scenarios {
   })
 }
 
+test "README.md's first report" with scenarios {
+  with_tool(() => {
+    expect run_command("--worst 3", fingertip) == CommandResult {
+      stdout: """
+        Expected harm per sample: 0.032836
+        With plain binary codewords, which jump too far: 0.298872
+        Largest jump from a single flip, holds left out: 40 of the 40 allowed
+        Single flips: 6 corrected, 6 held, 12 felt as another level
+
+        Encode
+        level  pressure  codeword
+            0         0      0101
+            1         5      1111
+            2        15      1011
+            3        30      1110
+            4        60      1000
+            5       100      0000
+
+        Decode
+        received  felt
+            0000     5
+            0001  hold
+            0010     4
+            0011     2
+            0100  hold
+            0101     0
+            0110     3
+            0111     1
+            1000     4
+            1001  hold
+            1010     3
+            1011     2
+            1100     4
+            1101     0
+            1110     3
+            1111     1
+
+        Worst single flips
+        sent  bit  received  felt  jump  cost
+           3    0      1111     1    25     9
+           5    0      0001  hold     -     9
+           5    2      0100  hold     -     9
+
+        """,
+    }
+  })
+}
+
 test "the example runs" with scenarios {
   with_tool(() => {
     result = run_command("--rounds 4 --swaps 100", input: fingertip)
