@@ -1,8 +1,6 @@
 // A link as the team wrote it. With a recording, it may leave out the numbers that can be measured.
 import json
-import ./link { Amount, LevelOf, Link, LinkOf }
-
-pub type DraftLevel = LevelOf<Amount?>
+import ./link { Amount, Link, LinkOf }
 
 pub type Draft = LinkOf<Amount?>
   where every level in it.levels {

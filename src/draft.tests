@@ -1,3 +1,7 @@
+import ./link { LevelOf }
+
+pub type DraftLevel = LevelOf<Amount?>
+
 const sample = """
   \{"allowed_jump": 30, "bit_error_rates": [0.25, 0.125], "levels": [
     \{"pressure": 0, "frequency": 6, "costs": [0, 1, 9], "hold_cost": 0.5},
