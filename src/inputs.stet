@@ -11,14 +11,19 @@ pub data Input {
   recorded: Recording?,
 }
 
+// Whether the link has the numbers that were written, and a sample count for any other frequency.
+pub spec fn is_consistent(input: Input) -> Bool {
+  is_kept_in(input.written, input.link) and match input.recorded {
+    some(samples) => has_sample_counts(input.written, samples, input.link)
+    none => leaves_nothing_out(input.written)
+  }
+}
+
 // Reads the link from standard input if there's no file.
 pub fn read(link_file: Path?, recording_file: Path?) -> Input {
-  claim if succeeds {
-    is_kept_in(result.written, result.link) and match result.recorded {
-      some(samples) => identical(result.link, measure.fill_in(result.written, samples))
-        and has_sample_counts(result.written, samples, result.link)
-      none => leaves_nothing_out(result.written)
-    }
+  claim if succeeds { is_consistent(result) }
+  claim if succeeds and result.recorded is some(samples) {
+    identical(result.link, measure.fill_in(result.written, samples))
   }
 
   text = io.reader_or_stdin(link_file).read_all()

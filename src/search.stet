@@ -28,10 +28,18 @@ pub data Effort {
 type Rounds { link: read Link, all_views: Views, swaps: Int, seed: Int }
 
 fn Rounds.new(link: Link, effort: Effort) -> Rounds {
+  claim identical(result.link, link) and identical(result.all_views, Views.new(link))
+  claim result.swaps == effort.swaps and result.seed == effort.seed
+
   Rounds { link, all_views: Views.new(link), swaps: effort.swaps, seed: effort.seed }
 }
 
-fn Rounds.tables(self, round: Int) -> Tables { propose(@link, @all_views, @swaps, @seed, round) }
+// The search's claims name this, as its code does, so it has a claim of its own.
+fn Rounds.tables(self, round: Int) -> Tables {
+  claim result == propose(@link, @all_views, @swaps, @seed, round)
+
+  propose(@link, @all_views, @swaps, @seed, round)
+}
 
 // Runs `count` rounds side by side, and returns their tables.
 fn Rounds.batch(self, first: Size, count: Size) -> List<Tables> {

@@ -1,5 +1,5 @@
 // What a team is told before the search, about input that's allowed but may not be what it meant.
-import ./inputs { Input }
+import ./inputs { Input, is_consistent }
 import ./link { Link }
 import ./measure
 import ./report
@@ -20,6 +20,11 @@ pub spec fn count_due(input: Input) -> Int {
 
 // Returns the warnings in the order that they're given.
 pub fn list(input: Input) -> List<Text> {
+  proved require is_consistent(input)
+  claim result.size == count_due(input)
+  claim huge_cost called == is_too_wide(input.written)
+  claim no_samples called == ignores_a_level(input)
+
   var texts = List<Text>()
   if spread.too_wide(input.written) is some(wide) { texts.push(huge_cost(wide)) }
   if input.recorded is some(samples) {
