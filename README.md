@@ -98,8 +98,8 @@ A link is written in JSON, with these fields.
 | `allowed_jump` | The most that a single flip may move the felt pressure, up or down. It covers every bit and level, even one whose rate or frequency is 0. |
 | `bit_error_rates` | The chance that each bit flips, lowest bit first. A codeword has one bit for each rate. |
 | `levels` | The levels, lightest first. They're numbered from 0, and each has the four fields below. |
-| `pressure` | A whole number, in the same unit as `allowed_jump`. |
-| `frequency` | How often the level is sent, as a count or a share. |
+| `pressure` | A whole number, in the same unit as `allowed_jump`, and above the previous level's. |
+| `frequency` | How often the level is sent, as a count or a share. At least one level's has to be above 0. |
 | `costs` | The harm of feeling each level when this one was sent. Its own entry is 0. |
 | `hold_cost` | The harm of still feeling the previous level when this one was sent. |
 
