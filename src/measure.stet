@@ -25,7 +25,10 @@ pub fn fill_in(written: Draft, recorded: Recording) -> Link {
   }
 
   samples = recorded.samples_by_level(written.levels.size)
-  counts = count_steps(recorded, written.levels.size)
+
+  // The counts can take half a megabyte, so they're only made if they're needed.
+  measures_holds = written.levels.any(level => level.hold_cost is none)
+  counts = if measures_holds { count_steps(recorded, written.levels.size) } else { [] }
   levels = List.filled_by(written.levels.size, id => {
     level = written.levels[id]
     Level {
